@@ -1,0 +1,20 @@
+# Notes
+
+## Open questions about the spec
+- **Does one ink on top of itself get darker?** The table says no: cyan on cyan is cyan. Real film
+  does darken a little, so the answer never puts an ink on top of itself, and works either way.
+- **Does the answer with a decoy added count as another selection?** We say yes: selections of every
+  size count. So each decoy shows a wrong ink however it lies.
+- **May the right cards match in more than one way?** We say yes, since the spec only asks for one
+  selection, and a symmetric picture can always be built in mirror image. The key shows one way.
+- **How small is "small", and how many are "a few"?** A picture has 2 to 32 cells a side, since
+  hand-cut cards can't line up cells under 2 mm. The answer has 3 to 6 cards: black needs three, and
+  each one more can make the check nine times longer. Up to 20 decoys use the rest of the alphabet.
+
+## Rules that must always hold
+1. The answer's cards, laid as the key says, make the target in every cell under the printed table.
+2. Every card of the answer is needed.
+3. No other selection of cards makes the target, however they're turned and flipped.
+4. The order of a stack never matters, and never counts as another solution.
+5. A decoy almost fits: in place of one of the answer's cards, it gets only one or two cells wrong.
+6. The sheets that I print show the puzzle that was checked, and never a mix of two puzzles.
