@@ -1,0 +1,120 @@
+// Square grids of cells, and the eight ways to lay one down.
+import ./color { Color, Film }
+
+pub const min_side = 2
+pub const max_side = 32
+
+pub type Side = Int where min_side <= it <= max_side
+
+// The cells run row by row from the top left, and a `cell` elsewhere is an index into them.
+pub data Grid<T> { side: Side, cells: List<T> } where cells.size == side * side
+
+pub type Card = Grid<Film>
+pub type Picture = Grid<Color>
+
+pub data Spot { row: Int, column: Int }
+
+// How a card lies: it's first flipped left to right, or not, and then turned clockwise.
+pub table Pose  | is_flipped: Bool | quarter_turns: Int {
+  upright       | false            | 0
+  right         | false            | 1
+  half          | false            | 2
+  left          | false            | 3
+  flipped       | true             | 0
+  flipped_right | true             | 1
+  flipped_half  | true             | 2
+  flipped_left  | true             | 3
+}
+
+// Returns the spot of the printed card that lies at `spot` in this pose.
+pub fn Pose.source(self, side: Side, spot: Spot) -> Spot {
+  require 0 <= spot.row < side, 0 <= spot.column < side
+  claim 0 <= result.row < side and 0 <= result.column < side
+
+  Spot { row, column } = spot
+  last = side - 1
+  match self {
+    :upright => spot
+    :right => Spot { row: last - column, column: row }
+    :half => Spot { row: last - row, column: last - column }
+    :left => Spot { row: column, column: last - row }
+    :flipped => Spot { row, column: last - column }
+    :flipped_right => Spot { row: last - column, column: last - row }
+    :flipped_half => Spot { row: last - row, column }
+    :flipped_left => Spot { row: column, column: row }
+  }
+}
+
+// The pose that takes a card lying in this one back to upright. Every flipped pose undoes itself.
+pub fn Pose.inverse(self) -> Pose {
+  match self {
+    :right => :left
+    :left => :right
+    else => self
+  }
+}
+
+// Returns what lies at `cell` when the card is in this pose.
+pub fn film_at(card: Card, pose: Pose, cell: Int) -> Film {
+  require 0 <= cell < card.cells.size
+
+  source = pose.source(card.side, Spot { row: cell / card.side, column: cell % card.side })
+  card.cells[source.row * card.side + source.column]
+}
+
+pub fn posed(card: Card, pose: Pose) -> Card {
+  cells = List.filled_by(card.cells.size, cell => film_at(card, pose, cell))
+  Card { side: card.side, cells }
+}
+
+// Whether some turn or flip makes one card look like the other.
+pub fn are_alike(card: Card, other: Card) -> Bool {
+  Pose.all.any(pose => posed(card, pose) == other)
+}
+
+// Returns the cells that share an edge with this one.
+pub fn neighbors(side: Side, cell: Int) -> List<Int> {
+  var found = List<Int>()
+  if cell >= side { found.push(cell - side) }
+  if cell % side > 0 { found.push(cell - 1) }
+  if cell % side < side - 1 { found.push(cell + 1) }
+  if cell < side * (side - 1) { found.push(cell + side) }
+  found
+}
+
+// The poses leave nothing out: turning or flipping a card that's in one of them gives another.
+pub proof fn poses_are_complete(pose: Pose, side: Side, spot: Spot) {
+  require 0 <= spot.row < side, 0 <= spot.column < side
+
+  spec turned = Spot { row: spot.column, column: side - 1 - spot.row }
+  spec mirrored = Spot { row: spot.row, column: side - 1 - spot.column }
+  claim Pose.upright.source(side, spot) == spot
+  claim after_turn(pose).source(side, turned) == pose.source(side, spot)
+  claim after_flip(pose).source(side, mirrored) == pose.source(side, spot)
+}
+
+spec fn after_turn(pose: Pose) -> Pose {
+  match pose {
+    :upright => :right
+    :right => :half
+    :half => :left
+    :left => :upright
+    :flipped => :flipped_right
+    :flipped_right => :flipped_half
+    :flipped_half => :flipped_left
+    :flipped_left => :flipped
+  }
+}
+
+spec fn after_flip(pose: Pose) -> Pose {
+  match pose {
+    :upright => :flipped
+    :right => :flipped_left
+    :half => :flipped_half
+    :left => :flipped_right
+    :flipped => :upright
+    :flipped_right => :left
+    :flipped_half => :half
+    :flipped_left => :right
+  }
+}
