@@ -1,0 +1,43 @@
+// A deck whose answer has been checked against every selection, turn and flip. Only a Puzzle can be
+// printed, and only this module can make one.
+import ./grid { Pose }
+import ./solver { Deck, Plan, solves }
+
+pub type Puzzle { pub readonly deck: Deck, pub readonly answer: Plan }
+  // The answer matches the target in every cell.
+  claim solves(@deck, @answer)
+  // No other selection of cards does, however they lie.
+  claim every plan: Plan {
+    if solves(@deck, plan) { same_selection(plan, @answer) }
+  }
+
+spec fn same_selection(plan: [Pose?], other: [Pose?]) -> Bool {
+  plan.size == other.size
+    and every card in 0..plan.size { (plan[card] is none) == (other[card] is none) }
+}
+
+// Returns none unless the answer works, and its selection is the only one that does.
+pub fn Puzzle.checked(deck: Deck, answer: Plan) -> Puzzle? {
+  claim if result is some(puzzle) { puzzle.deck == deck and puzzle.answer == answer }
+  claim if result is none {
+    not solves(deck, answer)
+      or any plan: Plan { solves(deck, plan) and not same_selection(plan, answer) }
+  }
+
+  solutions = deck.solutions()
+  if not solutions.has(answer) { return none }
+  for plan in solutions {
+    for card, choice in plan {
+      if (choice is none) != (answer[card] is none) { return none }
+    }
+  }
+
+  Puzzle { deck, answer }
+}
+
+// A pupil who has lost one of the answer's cards can't make the target, even with the decoys.
+pub proof fn each_card_is_needed(puzzle: Puzzle, lost: Int, plan: Plan) {
+  require 0 <= lost < puzzle.answer.size, puzzle.answer[lost] is not none
+  require plan.size == puzzle.answer.size, plan[lost] is none
+  claim not solves(puzzle.deck, plan)
+}
