@@ -1,0 +1,70 @@
+// Makes decoys, each a copy of one of the answer's cards with a single ink out of place.
+import random
+import ./color { Film, inks }
+import ./grid { Card, Picture, Pose, are_alike, neighbors }
+import ./solver { fits }
+import ./split { shuffled_indexes }
+
+// `card` lies the same way as the layer that it imitates, whose index is `original`.
+pub data Decoy { card: Card, original: Int }
+
+// An ink in a cell where the target has none of it.
+data Stray { cell: Int, ink: Film }
+
+// Returns `count` different decoys, or none if it can't find so many for these layers. The layers
+// take turns at being imitated.
+pub fn decoys(target: Picture, layers: [Card], count: Size, edit rng: random.Rng) -> List<Decoy>? {
+  var made = List<Decoy>()
+  for _ in 0..count { made.push(try next_decoy(target, layers, made, edit rng)) }
+
+  made
+}
+
+fn next_decoy(target: Picture, layers: [Card], made: [Decoy], edit rng: random.Rng) -> Decoy? {
+  originals = shuffled_indexes(layers.size, edit rng)
+    .sorted_by(layer => made.count(decoy => decoy.original == layer))
+  for original in originals {
+    for stray in strays(target, edit rng) {
+      card = with_stray(layers[original], stray, edit rng)
+
+      // A decoy that fit in any pose could be added to the answer, which would be a second
+      // solution.
+      if Pose.all.any(pose => fits(target, card, pose)) { continue }
+      if made.any(decoy => are_alike(decoy.card, card)) { continue }
+      return Decoy { card, original }
+    }
+  }
+
+  none
+}
+
+// Returns every stray, with the hardest to spot first: those beside a cell that does need the ink.
+fn strays(target: Picture, edit rng: random.Rng) -> List<Stray> {
+  var found = List<Stray>()
+  for cell, color in target.cells {
+    for ink in inks {
+      if not color.allows(ink) { found.push(Stray { cell, ink }) }
+    }
+  }
+
+  rng.shuffle(edit found)
+  found.sorted_by(stray => not borders_its_ink(target, stray))
+}
+
+fn borders_its_ink(target: Picture, stray: Stray) -> Bool {
+  neighbors(target.side, stray.cell).any(cell => target.cells[cell].allows(stray.ink))
+}
+
+// The stray recolors an inked cell, or else another is wiped, so that counting gives nothing away.
+fn with_stray(original: Card, stray: Stray, edit rng: random.Rng) -> Card {
+  var card = original
+  if card.cells[stray.cell] == :clear {
+    wiped = shuffled_indexes(card.cells.size, edit rng)
+        .first_where(cell => card.cells[cell] != :clear)
+      else panic("each layer has some ink")
+    card.cells[wiped] = :clear
+  }
+
+  card.cells[stray.cell] = stray.ink
+  card
+}
