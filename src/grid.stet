@@ -72,6 +72,17 @@ pub fn are_alike(card: Card, other: Card) -> Bool {
   Pose.all.any(pose => posed(card, pose) == other)
 }
 
+pub fn differing_cells(picture: Picture, other: Picture) -> List<Int> {
+  require picture.side == other.side
+
+  var found = List<Int>()
+  for cell, color in picture.cells {
+    if color != other.cells[cell] { found.push(cell) }
+  }
+
+  found
+}
+
 // Returns the cells that share an edge with this one.
 pub fn neighbors(side: Side, cell: Int) -> List<Int> {
   var found = List<Int>()

@@ -1,0 +1,81 @@
+// Makes a puzzle from a picture: splits it, adds decoys, scrambles the cards and has them checked.
+import random
+import ./decoy { Decoy, decoys }
+import ./grid { Card, Picture, Pose, posed }
+import ./puzzle { Puzzle }
+import ./solver { Deck, Plan }
+import ./split { LayerCount, ink_count, shuffled_indexes, split }
+
+// With six layers, this is the last card that has a letter.
+pub type DecoyCount = Int where 0 <= it <= 20, "must be from 0 to 20"
+
+pub data Recipe { layers: LayerCount, decoys: DecoyCount, seed: Int }
+
+// The decoy, in this pose, almost stands in for the card that it `replaces`. Both index the deck.
+pub data NearMiss { decoy: Int, pose: Pose, replaces: Int }
+
+// A puzzle, and what its key says about each decoy, in the deck's order.
+pub data Kit { puzzle: Puzzle, near_misses: List<NearMiss> }
+
+pub table MakeError | message: Str {
+  too_little_ink    | "the picture has too few colored cells to put ink on every layer"
+  too_few_decoys    | "found too few decoys. Ask for fewer, or use a larger picture with less black"
+}
+
+// A small or dark picture has few decoys, and another split of it may have more.
+const splits_to_try = 100
+
+pub fn make(target: Picture, recipe: Recipe) -> Kit {
+  claim if succeeds { result.puzzle.deck.target == target }
+
+  if ink_count(target) < recipe.layers { fail MakeError.too_little_ink }
+  var rng = random.new(recipe.seed)
+  for _ in 0..splits_to_try {
+    layers = split(target, recipe.layers, edit rng)
+    if decoys(target, layers, recipe.decoys, edit rng) is some(found) {
+      return deal(target, layers, found, edit rng)
+    }
+  }
+
+  fail MakeError.too_few_decoys
+}
+
+// Shuffles the layers among the decoys, and prints each card turned away from how it has to lie.
+fn deal(target: Picture, layers: [Card], fakes: [Decoy], edit rng: random.Rng) -> Kit {
+  laid = layers.list() + fakes.map(fake => fake.card)
+  var poses = answer_poses(layers.size, edit rng)
+  for _ in fakes { poses.push(Pose.all[rng.below(Pose.all.size)]) }
+
+  order = shuffled_indexes(laid.size, edit rng)
+  cards = order.map(from => posed(laid[from], poses[from].inverse()))
+  answer: Plan = order.map(from => if from < layers.size { some(poses[from]) } else { none })
+  var near_misses = List<NearMiss>()
+  for decoy, from in order {
+    if from < layers.size { continue }
+    replaces = order.find(fakes[from - layers.size].original) else panic("every layer is dealt")
+    near_misses.push(NearMiss { decoy, pose: poses[from], replaces })
+  }
+
+  // The layers have no ink to spare, and no decoy fits, so only a bug could fail this check.
+  puzzle = Puzzle.checked(Deck { target, cards }, answer) else panic("the puzzle failed its check")
+  Kit { puzzle, near_misses }
+}
+
+// Returns different poses, of which only some are flipped, so the answer needs both turns and
+// flips.
+fn answer_poses(count: Size, edit rng: random.Rng) -> List<Pose> {
+  require count >= 2
+
+  loop {
+    poses = rng.sample(Pose.all, count)
+    if 0 < poses.count(pose => pose.is_flipped) < count { return poses }
+  }
+}
+
+// Returns the picture that the answer makes with the decoy in place of the card that it imitates.
+pub fn NearMiss.picture(self, puzzle: Puzzle) -> Picture {
+  var plan = copy puzzle.answer
+  plan[@replaces] = none
+  plan[@decoy] = @pose
+  puzzle.deck.stack(plan)
+}
