@@ -1,0 +1,103 @@
+// The pieces of SVG that the sheets share. Lengths are in millimeters.
+import markup
+import ./color { Color, mix }
+import ./grid { Card, Picture, Pose, Side }
+
+// The part of a page that prints on both A4 and Letter paper.
+pub const page_width = 190
+const page_height = 250
+
+// A card or a picture is drawn as a tile: its cells, with an even margin so that cut cards line up
+// in any pose.
+pub const tile_size = 78
+const margin = 6
+const cells_size = tile_size - 2 * margin
+
+// What process inks look like on paper.
+pub table paint(color: Color) -> Str {
+  :white   => "#ffffff"
+  :cyan    => "#00aeef"
+  :magenta => "#ec008c"
+  :yellow  => "#fff200"
+  :red     => "#ed1c24"
+  :green   => "#00a651"
+  :blue    => "#2e3192"
+  :black   => "#231f20"
+}
+
+pub fn letter(card: Int) -> Char {
+  require 0 <= card < 26
+
+  Char(u8('A') + u8(card))
+}
+
+// Returns a whole SVG file. `stamp` names the puzzle, so that stray sheets can be told apart.
+pub fn page(title: Str, stamp: Str, parts: [Html]) -> Text {
+  svg: Html = """
+    <svg xmlns="http://www.w3.org/2000/svg" width="{page_width}mm" height="{page_height}mm"
+      viewBox="0 0 {page_width} {page_height}" font-family="Helvetica, Arial, sans-serif" fill="#231f20">
+    <title>{title}</title>
+    <text x="2" y="7" font-size="5.5" font-weight="bold">{title}</text>
+    <text x="{page_width - 2}" y="7" font-size="2.8" text-anchor="end" fill="#666">{stamp}</text>
+    {parts}</svg>
+
+    """
+  svg.xml()
+}
+
+// Draws a tile at (x, y), scaled to `size`.
+pub fn place(x: Int, y: Int, size: Int, tile: Html) -> Html {
+  """
+    <svg x="{x}" y="{y}" width="{size}" height="{size}" viewBox="0 0 {tile_size} {tile_size}" overflow="visible">
+    {tile}</svg>
+
+    """
+}
+
+// The label sits off center, so that it shows how the card is turned and whether it's flipped.
+pub fn card_tile(card: Card, index: Int, pose: Pose) -> Html {
+  colors = Picture { side: card.side, cells: card.cells.map(film => mix(:white, film)) }
+  middle = tile_size / 2
+  flip = if pose.is_flipped { "translate({tile_size} 0) scale(-1 1)" } else { "" }
+  """
+    <g transform="rotate({90 * pose.quarter_turns} {middle} {middle}) {flip}">
+    {picture_tile(colors)}<path d="M{margin} 1.4v3.4h6z"/>
+    <text x="{margin + 7}" y="4.8" font-size="4.4" font-weight="bold">Card {letter(index)}</text>
+    </g>
+
+    """
+}
+
+// White cells are left unpainted, so they're clear on film.
+pub fn picture_tile(picture: Picture) -> Html {
+  side = picture.side
+  var squares = List<Html>()
+  for cell, color in picture.cells {
+    if color == :white { continue }
+    squares.push("""
+      <rect x="{cell % side}" y="{cell / side}" width="1" height="1" fill="{paint(color)}"/>
+
+      """)
+  }
+
+  var lines = ""
+  for at in 0..=side { lines.add("M0 {at}H{side}M{at} 0V{side}") }
+  cells: Html = """
+    <g shape-rendering="crispEdges">
+    {squares}</g>
+    <path d="{lines}" fill="none" stroke="#999" stroke-width="{side * 3}e-3"/>
+    """
+  """
+    <rect width="{tile_size}" height="{tile_size}" fill="none" stroke="#777" stroke-width="0.25"/>
+    {on_cells(side, cells)}
+    """
+}
+
+// Lays a drawing whose unit is one cell over a tile's cells.
+fn on_cells(side: Side, drawing: Html) -> Html {
+  """
+    <svg x="{margin}" y="{margin}" width="{cells_size}" height="{cells_size}" viewBox="0 0 {side} {side}" overflow="visible">
+    {drawing}</svg>
+
+    """
+}
