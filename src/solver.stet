@@ -138,5 +138,10 @@ pub fn Deck.solutions(self) -> List<Plan> {
     plans = extended(plans, @choices(card))
   }
 
-  plans.filter(plan => @is_solved_by(plan))
+  // These plans all leave the white cells white, so a wrong one shows sooner in the others.
+  colored =
+    List.filled_by(@target.cells.size, cell => cell).filter(cell => @target.cells[cell] != :white)
+  plans.filter(plan => {
+    colored.all(cell => @color_at(plan, cell) == @target.cells[cell]) and @is_solved_by(plan)
+  })
 }

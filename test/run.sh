@@ -15,7 +15,6 @@ largest() {
 mosaic 'substr(".cmyrgbk", (r * r + 3 * c) % 8 + 1, 1)' > busy.txt
 largest busy
 
-# The slowest kind to check: each of the answer's cards fits in every pose, and a wrong stack only
-# shows halfway down.
+# The most stacks to check: each of the answer's cards fits in every pose.
 mosaic '(r == 15 || r == 16) && (c == 15 || c == 16) ? "k" : "."' > dot.txt
 largest dot
