@@ -35,7 +35,8 @@ pub fn letter(card: Int) -> Char {
 pub fn page(title: Str, stamp: Str, parts: [Html]) -> Text {
   svg: Html = """
     <svg xmlns="http://www.w3.org/2000/svg" width="{page_width}mm" height="{page_height}mm"
-      viewBox="0 0 {page_width} {page_height}" font-family="Helvetica, Arial, sans-serif" fill="#231f20">
+      viewBox="0 0 {page_width} {page_height}" font-family="Helvetica, Arial, sans-serif" fill="#231f20"
+      style="background: white">
     <title>{title}</title>
     <text x="2" y="7" font-size="5.5" font-weight="bold">{title}</text>
     <text x="{page_width - 2}" y="7" font-size="2.8" text-anchor="end" fill="#666">{stamp}</text>
@@ -43,6 +44,19 @@ pub fn page(title: Str, stamp: Str, parts: [Html]) -> Text {
 
     """
   svg.xml()
+}
+
+pub fn heading(x: Int, y: Int, words: Str) -> Html {
+  "<text x='{x}' y='{y}' font-size='4.6' font-weight='bold'>{words}</text>\n"
+}
+
+pub fn text(x: Int, y: Int, words: Str) -> Html {
+  "<text x='{x}' y='{y}' font-size='4'>{words}</text>\n"
+}
+
+// Small text, centered on x.
+pub fn caption(x: Int, y: Int, words: Str) -> Html {
+  "<text x='{x}' y='{y}' font-size='3.2' text-anchor='middle'>{words}</text>\n"
 }
 
 // Draws a tile at (x, y), scaled to `size`.

@@ -8,6 +8,7 @@ import ./grid { Picture }
 import ./maker { DecoyCount, Kit, Recipe }
 import ./mosaic
 import ./split { LayerCount }
+import ./target_sheet { target_sheet }
 
 // Makes a puzzle of transparent cards that mix into a picture, and saves it in FOLDER as SVG
 // sheets.
@@ -34,12 +35,15 @@ fn choose_target(options: Options, seed: Int) -> (Picture, Text) {
   (subject.picture(), subject.name)
 }
 
+const target_name = "target.svg"
+
 fn card_sheet_name(index: Int) -> Text { "cards-{index + 1}.svg" }
 
 // Returns each file's name and contents.
 fn sheets(kit: Kit, stamp: Str) -> List<(Text, Text)> {
   var files = List<(Text, Text)>()
   for index, sheet in card_sheets(kit.puzzle, stamp) { files.push((card_sheet_name(index), sheet)) }
+  files.push((target_name, target_sheet(kit.puzzle, stamp)))
   files
 }
 
@@ -47,6 +51,7 @@ fn sheets(kit: Kit, stamp: Str) -> List<(Text, Text)> {
 fn replace_sheets(folder: Path, files: [(Text, Text)]) {
   io.make_folders(folder)
   for index in 0..max_sheets { io.remove("{folder}/{card_sheet_name(index)}") }
+  io.remove("{folder}/{target_name}")
   for (name, svg) in files { io.save("{folder}/{name}", svg) }
 }
 
