@@ -99,12 +99,28 @@ pub fn picture_tile(picture: Picture) -> Html {
   cells: Html = """
     <g shape-rendering="crispEdges">
     {squares}</g>
-    <path d="{lines}" fill="none" stroke="#999" stroke-width="{side * 3}e-3"/>
+    <path d="{lines}" fill="none" stroke="#999" stroke-width="{share(side, 0.003)}"/>
     """
   """
     <rect width="{tile_size}" height="{tile_size}" fill="none" stroke="#777" stroke-width="0.25"/>
     {on_cells(side, cells)}
     """
+}
+
+// Circles these cells of a tile, in black on white so that the ring shows on any color.
+pub fn rings(side: Side, cells: [Int]) -> Html {
+  var circles = List<Html>()
+  for cell in cells {
+    for (color, width) in [("#ffffff", 0.04), ("#231f20", 0.018)] {
+      circles.push("""
+        <circle cx="{cell % side}.5" cy="{cell / side}.5" r="{share(side, 0.085)}" fill="none"
+          stroke="{color}" stroke-width="{share(side, width)}"/>
+
+        """)
+    }
+  }
+
+  on_cells(side, Html.join(circles))
 }
 
 // Lays a drawing whose unit is one cell over a tile's cells.
@@ -115,3 +131,6 @@ fn on_cells(side: Side, drawing: Html) -> Html {
 
     """
 }
+
+// A fraction of the picture's width, in cells, for a mark that's the same size on any grid.
+fn share(side: Side, fraction: F64) -> Text { (fraction * F64(side)).to_fixed(3) }

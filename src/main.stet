@@ -5,6 +5,7 @@ import system
 import ./card_sheets { card_sheets, max_sheets }
 import ./gallery { Subject }
 import ./grid { Picture }
+import ./key_sheet { key_sheet }
 import ./maker { DecoyCount, Kit, Recipe }
 import ./mosaic
 import ./split { LayerCount }
@@ -36,6 +37,7 @@ fn choose_target(options: Options, seed: Int) -> (Picture, Text) {
 }
 
 const target_name = "target.svg"
+const key_name = "key.svg"
 
 fn card_sheet_name(index: Int) -> Text { "cards-{index + 1}.svg" }
 
@@ -44,6 +46,7 @@ fn sheets(kit: Kit, stamp: Str) -> List<(Text, Text)> {
   var files = List<(Text, Text)>()
   for index, sheet in card_sheets(kit.puzzle, stamp) { files.push((card_sheet_name(index), sheet)) }
   files.push((target_name, target_sheet(kit.puzzle, stamp)))
+  files.push((key_name, key_sheet(kit, stamp)))
   files
 }
 
@@ -52,6 +55,7 @@ fn replace_sheets(folder: Path, files: [(Text, Text)]) {
   io.make_folders(folder)
   for index in 0..max_sheets { io.remove("{folder}/{card_sheet_name(index)}") }
   io.remove("{folder}/{target_name}")
+  io.remove("{folder}/{key_name}")
   for (name, svg) in files { io.save("{folder}/{name}", svg) }
 }
 

@@ -17,7 +17,7 @@ fn refusal(exit_code: u8, message: Str) -> CommandResult {
 test "it says what it made and saved" with scenarios {
   with_tool(() => {
     expect run_command("out --picture duck --decoys 3 --seed 7") == CommandResult {
-      stdout: "Made a puzzle: duck, seed 7, 4 of 7 cards\nSaved in out: cards-1.svg, cards-2.svg, target.svg\n",
+      stdout: "Made a puzzle: duck, seed 7, 4 of 7 cards\nSaved in out: cards-1.svg, cards-2.svg, target.svg, key.svg\n",
     }
   })
 }
