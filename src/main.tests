@@ -1,11 +1,18 @@
 // These tests run the real main on a simulated machine.
 import server/scenarios { CommandResult, read_file, run_command }
+import ./model { Rows }
+import ./reader { Tile, handled }
 
 fn with_tool(scene: fn()) {
   scenarios.run(
     main,
     autostart: false,
-    files: [("typo.txt", "rg\nbx\n"), ("night.txt", "kk\nkk\n"), ("out/plan.txt", "Monday")],
+    files: [
+      ("cross.txt", "cmc\nmkm\ncmc\n"),
+      ("typo.txt", "rg\nbx\n"),
+      ("night.txt", "kk\nkk\n"),
+      ("out/plan.txt", "Monday"),
+    ],
     scene,
   )
 }
@@ -56,5 +63,85 @@ test "a refusal says why, and leaves the last puzzle alone" with scenarios {
 
     expect run_command("typo.txt").exit_code == 3
     expect read_file("out/cards-1.svg") == before
+  })
+}
+
+fn printed_tiles(name: Str) -> List<Tile> { reader.tiles(read_file("out/{name}") else "") }
+
+fn printed_cards() -> Map<Text, Rows> {
+  var cards = Map<Text, Rows>()
+  for sheet in 1..=5 {
+    for tile in printed_tiles("cards-{sheet}.svg") { cards[tile.label] = tile.shown() }
+  }
+
+  cards
+}
+
+fn stacked(side: Int, laid: [Rows]) -> Rows {
+  var cells = List.filled(side * side, u8(0))
+  for rows in laid { cells = model.overlaid(cells, rows.flatten()) }
+  model.square(side, cells)
+}
+
+// Lays the printed cards as the key says, and compares each of the key's pictures.
+fn follow_key(layers: Int, decoys: Int) {
+  cards = printed_cards()
+  target = printed_tiles("target.svg")[0].rows
+  key = printed_tiles("key.svg")
+  expect cards.size == layers + decoys and key.size == 2 * layers + decoys
+
+  var laid = Map<Text, Rows>()
+  for step in 0..layers {
+    tile = key[2 * step]
+    [title, instruction] = tile.words_above.last_items(2) else panic("no instruction")
+    expect title == "{step + 1}. Card {tile.label}"
+    laid[tile.label] = handled(cards[tile.label], instruction)
+    expect tile.shown() == laid[tile.label]
+    expect key[2 * step + 1].rows == stacked(target.size, laid.values())
+  }
+
+  expect stacked(target.size, laid.values()) == target
+
+  for tile in key[2 * layers..] {
+    [title, instruction] = tile.words_above.last_items(2) else panic("no instruction")
+    (decoy, some(replaced)) = title.cut_text(" in place of ") else panic("no swap")
+    expect laid.has(replaced) and not laid.has(decoy)
+    var swapped = copy laid
+    swapped[replaced] = handled(cards[decoy], instruction)
+    expect tile.rows == stacked(target.size, swapped.values())
+    expect 1 <= tile.rings.size <= 2
+    for row, cells in target {
+      for column, wanted in cells {
+        expect tile.rings.has((row, column)) == (tile.rows[row][column] != wanted)
+      }
+    }
+  }
+}
+
+test "following the key with the printed cards makes the printed target" (
+  subject: Subject,
+  recipe: Recipe,
+) with scenarios {
+  set_time_limit(120s)
+  Recipe { layers, decoys, seed } = recipe
+  with_tool(() => {
+    options = "--picture {subject.name} --layers {layers} --decoys {decoys} --seed {seed}"
+    expect run_command("out {options}").exit_code == 0
+    expect printed_tiles("target.svg")[0].rows == model.picture_rows(subject.picture())
+    follow_key(layers, decoys)
+  })
+}
+
+test "of all stacks of the printed cards, only the key's cards make the target" with scenarios {
+  set_time_limit(120s)
+  source = each("--picture heart", "--picture boat", "--mosaic cross.txt")
+  with_tool(() => {
+    expect run_command("out {source} --layers 3 --decoys 2 --seed 5").exit_code == 0
+    follow_key(3, 2)
+    cards = printed_cards()
+    key = printed_tiles("key.svg")
+    var selections = model.matching_selections(printed_tiles("target.svg")[0].rows, cards.values())
+    selections.dedup()
+    expect selections == [cards.keys().map(label => key.any(tile => tile.label == label))]
   })
 }
