@@ -53,6 +53,7 @@ fn sheets(kit: Kit, stamp: Str) -> List<(Text, Text)> {
 // An earlier puzzle's sheets all go first, so that not even a failure leaves a mix of two puzzles.
 fn replace_sheets(folder: Path, files: [(Text, Text)]) {
   io.make_folders(folder)
+  _lock = io.lock("{folder}/")
   for index in 0..max_sheets { io.remove("{folder}/{card_sheet_name(index)}") }
   io.remove("{folder}/{target_name}")
   io.remove("{folder}/{key_name}")

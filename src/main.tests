@@ -1,5 +1,5 @@
 // These tests run the real main on a simulated machine.
-import server/scenarios { CommandResult, read_file, run_command }
+import server/scenarios { CommandResult, check_concurrent, main_host, read_file, run_command }
 import ./model { Rows }
 import ./reader { Tile, handled }
 
@@ -46,6 +46,26 @@ test "a smaller puzzle leaves none of a larger one's sheets, and keeps other fil
     for number in 2..=5 { expect read_file("out/cards-{number}.svg") is none }
     expect read_file("out/plan.txt") == "Monday"
   })
+}
+
+test "a disk that fails at any step never leaves a mix of two puzzles" with scenarios {
+  step = each(0..30)
+  with_tool(() => {
+    expect run_command("out --picture duck --decoys 3").exit_code == 0
+    main_host().edit_disk(disk => { disk.failing_changes = [step] })
+    run = run_command("out --picture fish")
+    left = ["cards-1", "cards-2", "target", "key"].filter_map(name => read_file("out/{name}.svg"))
+    expect left.all(svg => svg.contains(">duck, ")) or left.all(svg => svg.contains(">fish, "))
+    if run.exit_code == 0 {
+      expect left.count(svg => svg.contains(">fish, ")) == 3
+    } else {
+      expect run.exit_code == 3
+    }
+  })
+}
+
+test "two runs into one folder act as if one came after the other" with scenarios {
+  with_tool(() => check_concurrent("out --seed 1 --decoys 3", "out --seed 2"))
 }
 
 test "a refusal says why, and leaves the last puzzle alone" with scenarios {
