@@ -18,3 +18,16 @@
 4. The order of a stack never matters, and never counts as another solution.
 5. A decoy almost fits: in place of one of the answer's cards, it gets only one or two cells wrong.
 6. The sheets that I print show the puzzle that was checked, and never a mix of two puzzles.
+
+## Other rules
+- The answer's cards have the same number of inked cells, give or take one, and a decoy has as many
+  as the card that it imitates, so counting doesn't give a decoy away.
+- A decoy's wrong ink goes beside a cell that needs that ink, where it can.
+- No two decoys look alike in any pose, and the answer's cards take turns at being imitated.
+- The key gives each of the answer's cards a different pose, and flips some of them but not all.
+- A picture with fewer inks in all its cells than there are layers is refused.
+- The search for decoys gives up after 100 splits of the picture, so for a tiny or very dark picture
+  another seed may succeed. An all-black picture has no decoys.
+- Saving first removes cards-1.svg to cards-5.svg, target.svg and key.svg from the folder, and leaves
+  other files alone. A run that's refused changes nothing.
+- A mosaic's letters may be in either case, and its spaces and blank lines are ignored.
