@@ -26,6 +26,29 @@ pub table Pose  | is_flipped: Bool | quarter_turns: Int {
   flipped_left  | true             | 3
 }
 
+// What a hand can do with a card: a quarter turn clockwise, or a flip from left to right. Any other
+// turn or flip is a series of these.
+pub type Move = turn | flip
+
+pub spec fn Pose.moves(self) -> [Move] {
+  flips: [Move] = if @is_flipped { [:flip] } else { [] }
+  flips + [Move.turn, :turn, :turn][..@quarter_turns]
+}
+
+// What shows at a row and column once the card has been through these moves. It knows nothing of
+// poses, so that they can be proved against it.
+pub spec fn film_after(card: Card, moves: [Move], row: Int, column: Int) -> Film {
+  require 0 <= row < card.side, 0 <= column < card.side
+
+  move = moves.last() else return card.cells[row * card.side + column]
+  earlier = moves[..moves.size - 1]
+  match move {
+    // Each column, read upward, has become a row.
+    :turn => film_after(card, earlier, card.side - 1 - column, row)
+    :flip => film_after(card, earlier, row, card.side - 1 - column)
+  }
+}
+
 // Returns the spot of the printed card that lies at `spot` in this pose.
 pub fn Pose.source(self, side: Side, spot: Spot) -> Spot {
   require 0 <= spot.row < side, 0 <= spot.column < side
@@ -57,12 +80,16 @@ pub fn Pose.inverse(self) -> Pose {
 // Returns what lies at `cell` when the card is in this pose.
 pub fn film_at(card: Card, pose: Pose, cell: Int) -> Film {
   require 0 <= cell < card.cells.size
+  claim result == film_after(card, pose.moves(), cell / card.side, cell % card.side)
 
   source = pose.source(card.side, Spot { row: cell / card.side, column: cell % card.side })
   card.cells[source.row * card.side + source.column]
 }
 
 pub fn posed(card: Card, pose: Pose) -> Card {
+  claim result.side == card.side
+  claim every cell, film in result.cells { film == film_at(card, pose, cell) }
+
   cells = List.filled_by(card.cells.size, cell => film_at(card, pose, cell))
   Card { side: card.side, cells }
 }
@@ -91,6 +118,44 @@ pub fn neighbors(side: Side, cell: Int) -> List<Int> {
   if cell % side < side - 1 { found.push(cell + 1) }
   if cell < side * (side - 1) { found.push(cell + side) }
   found
+}
+
+// However long a card is turned and flipped, it ends up showing what `film_at` gives for one pose.
+pub proof fn moves_end_in_a_pose(card: Card, moves: [Move], cell: Int) {
+  require 0 <= cell < card.cells.size
+  claim film_after(card, moves, cell / card.side, cell % card.side)
+    == film_at(card, pose_after(moves), cell)
+
+  moves_show_the_source(card, moves, Spot { row: cell / card.side, column: cell % card.side })
+}
+
+proof fn moves_show_the_source(card: Card, moves: [Move], spot: Spot) {
+  require 0 <= spot.row < card.side, 0 <= spot.column < card.side
+  decreases moves.size
+
+  spec source = pose_after(moves).source(card.side, spot)
+  claim film_after(card, moves, spot.row, spot.column)
+    == card.cells[source.row * card.side + source.column]
+
+  if moves.last() is some(move) {
+    earlier = moves[..moves.size - 1]
+    from = match move {
+      :turn => Spot { row: card.side - 1 - spot.column, column: spot.row }
+      :flip => Spot { row: spot.row, column: card.side - 1 - spot.column }
+    }
+
+    moves_show_the_source(card, earlier, from)
+    poses_are_complete(pose_after(earlier), card.side, from)
+  }
+}
+
+pub spec fn pose_after(moves: [Move]) -> Pose {
+  move = moves.last() else return :upright
+  pose = pose_after(moves[..moves.size - 1])
+  match move {
+    :turn => after_turn(pose)
+    :flip => after_flip(pose)
+  }
 }
 
 // The poses leave nothing out: turning or flipping a card that's in one of them gives another.
