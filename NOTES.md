@@ -22,8 +22,10 @@
 ## Other rules
 - The answer's cards have the same number of inked cells, give or take one, and a decoy has as many
   as the card that it imitates, so counting doesn't give a decoy away.
-- A decoy's wrong ink goes beside a cell that needs that ink, where it can.
-- No two decoys look alike in any pose, and the answer's cards take turns at being imitated.
+- A decoy's wrong ink goes beside a cell that needs that ink, while the card that it imitates has
+  such a decoy left.
+- No two decoys look alike in any pose, and the answer's cards take turns at being imitated. A card
+  that has no decoy left is passed over, so a tiny or dark picture's counts can be uneven.
 - The key gives each of the answer's cards a different pose, and flips some of them but not all.
 - A picture with fewer inks in all its cells than there are layers is refused.
 - The search for decoys gives up after 100 splits of the picture, so for a tiny or very dark picture

@@ -11,8 +11,8 @@ pub data Decoy { card: Card, original: Int }
 // An ink in a cell where the target has none of it.
 data Stray { cell: Int, ink: Film }
 
-// Returns `count` different decoys, or none if it can't find so many for these layers. The layers
-// take turns at being imitated.
+// Returns `count` different decoys, or none if these layers don't have so many. The layers take
+// turns at being imitated, but one that has no decoy left is passed over.
 pub fn decoys(target: Picture, layers: [Card], count: Size, edit rng: random.Rng) -> List<Decoy>? {
   var made = List<Decoy>()
   for _ in 0..count { made.push(try next_decoy(target, layers, made, edit rng)) }
@@ -25,18 +25,38 @@ fn next_decoy(target: Picture, layers: [Card], made: [Decoy], edit rng: random.R
     .sorted_by(layer => made.count(decoy => decoy.original == layer))
   for original in originals {
     for stray in strays(target, edit rng) {
-      card = with_stray(layers[original], stray, edit rng)
-
-      // A decoy that fit in any pose could be added to the answer, which would be a second
-      // solution.
-      if Pose.all.any(pose => fits(target, card, pose)) { continue }
-      if made.any(decoy => are_alike(decoy.card, card)) { continue }
-      return Decoy { card, original }
+      if imitation(target, layers[original], stray, made, edit rng) is some(card) {
+        return Decoy { card, original }
+      }
     }
   }
 
   none
 }
+
+// Returns a copy of the layer that has this stray, or none if no such copy makes a new decoy.
+fn imitation(
+  target: Picture,
+  layer: Card,
+  stray: Stray,
+  made: [Decoy],
+  edit rng: random.Rng,
+) -> Card? {
+  wipes = wipeable_cells(layer, stray, edit rng)
+
+  // Wiping can't stop a card from fitting, so this saves trying each cell of a large, dark picture.
+  if can_hide(target, with_stray(layer, stray, wiped: stray.cell)) { return none }
+  for wiped in wipes {
+    card = with_stray(layer, stray, wiped)
+    if can_hide(target, card) or made.any(decoy => are_alike(decoy.card, card)) { continue }
+    return card
+  }
+
+  none
+}
+
+// A decoy that fit in any pose could be added to the answer, which would be a second solution.
+fn can_hide(target: Picture, card: Card) -> Bool { Pose.all.any(pose => fits(target, card, pose)) }
 
 // Returns every stray, with the hardest to spot first: those beside a cell that does need the ink.
 fn strays(target: Picture, edit rng: random.Rng) -> List<Stray> {
@@ -56,15 +76,14 @@ fn borders_its_ink(target: Picture, stray: Stray) -> Bool {
 }
 
 // The stray recolors an inked cell, or else another is wiped, so that counting gives nothing away.
-fn with_stray(original: Card, stray: Stray, edit rng: random.Rng) -> Card {
-  var card = original
-  if card.cells[stray.cell] == :clear {
-    wiped = shuffled_indexes(card.cells.size, edit rng)
-        .first_where(cell => card.cells[cell] != :clear)
-      else panic("each layer has some ink")
-    card.cells[wiped] = :clear
-  }
+fn wipeable_cells(layer: Card, stray: Stray, edit rng: random.Rng) -> List<Int> {
+  if layer.cells[stray.cell] != :clear { return [stray.cell] }
+  shuffled_indexes(layer.cells.size, edit rng).filter(cell => layer.cells[cell] != :clear)
+}
 
+fn with_stray(layer: Card, stray: Stray, wiped: Int) -> Card {
+  var card = layer
+  card.cells[wiped] = :clear
   card.cells[stray.cell] = stray.ink
   card
 }

@@ -28,6 +28,20 @@ pub fn turned(rows: Rows) -> Rows {
   List.filled_by(rows.size, column => rows.reversed().map(row => row[column]))
 }
 
+// The cells of a card in each of the eight ways that it can lie.
+pub fn faces(card: Rows) -> List<List<u8>> {
+  var found = List<List<u8>>()
+  for face in [card, flipped(card)] {
+    var rows = copy face
+    for _ in 0..4 {
+      found.push(rows.flatten())
+      rows = turned(rows)
+    }
+  }
+
+  found
+}
+
 pub fn overlaid(under: [u8], over: [u8]) -> List<u8> {
   List.filled_by(under.size, cell => under[cell] | over[cell])
 }
@@ -38,13 +52,8 @@ pub fn matching_selections(target: Rows, cards: [Rows]) -> List<List<Bool>> {
   var stacks = [(List<Bool>(), List.filled(goal.size, u8(0)))].list()
   for card in cards {
     var next = stacks.map(((used, cells)) => (used + [false], cells))
-    for face in [card, flipped(card)] {
-      var rows = copy face
-      for _ in 0..4 {
-        over = rows.flatten()
-        for (used, cells) in stacks { next.push((used + [true], overlaid(cells, over))) }
-        rows = turned(rows)
-      }
+    for over in faces(card) {
+      for (used, cells) in stacks { next.push((used + [true], overlaid(cells, over))) }
     }
 
     stacks = next

@@ -18,3 +18,7 @@ largest busy
 # The most stacks to check: each of the answer's cards fits in every pose.
 mosaic '(r == 15 || r == 16) && (c == 15 || c == 16) ? "k" : "."' > dot.txt
 largest dot
+
+# A long search for decoys: nearly every card hides in this picture, so most splits have none.
+mosaic 'r == 0 && c == 1 ? "." : "k"' > night.txt
+largest night
