@@ -14,6 +14,8 @@ data Stray { cell: Int, ink: Film }
 // Returns `count` different decoys, or none if these layers don't have so many. The layers take
 // turns at being imitated, but one that has no decoy left is passed over.
 pub fn decoys(target: Picture, layers: [Card], count: Size, edit rng: random.Rng) -> List<Decoy>? {
+  claim if result is some(found) { found.size == count } else { count > 0 }
+
   var made = List<Decoy>()
   for _ in 0..count { made.push(try next_decoy(target, layers, made, edit rng)) }
 

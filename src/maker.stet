@@ -27,10 +27,21 @@ const splits_to_try = 100
 
 pub fn make(target: Picture, recipe: Recipe) -> Kit {
   claim if succeeds { result.puzzle.deck.target == target }
+  claim if succeeds {
+    result.puzzle.deck.cards.size == recipe.layers + recipe.decoys
+      and result.puzzle.answer.count(choice => choice is not none) == recipe.layers
+      and result.near_misses.size == recipe.decoys
+  }
+
+  // With enough ink, only a lack of decoys can refuse a picture.
+  claim (fails MakeError.too_little_ink) == (ink_count(target) < recipe.layers)
+  claim if fails MakeError.too_few_decoys { recipe.decoys > 0 }
 
   if ink_count(target) < recipe.layers { fail MakeError.too_little_ink }
   var rng = random.new(recipe.seed)
-  for _ in 0..splits_to_try {
+  for tried in 0..splits_to_try {
+    invariant tried == 0 or recipe.decoys > 0
+
     layers = split(target, recipe.layers, edit rng)
     if decoys(target, layers, recipe.decoys, edit rng) is some(found) {
       return deal(target, layers, found, edit rng)
@@ -42,15 +53,23 @@ pub fn make(target: Picture, recipe: Recipe) -> Kit {
 
 // Shuffles the layers among the decoys, and prints each card turned away from how it has to lie.
 fn deal(target: Picture, layers: [Card], fakes: [Decoy], edit rng: random.Rng) -> Kit {
+  claim result.puzzle.deck.target == target
+  claim result.puzzle.deck.cards.size == layers.size + fakes.size
+  claim result.puzzle.answer.count(choice => choice is not none) == layers.size
+  claim result.near_misses.size == fakes.size
+
   laid = layers.list() + fakes.map(fake => fake.card)
   var poses = answer_poses(layers.size, edit rng)
   for _ in fakes { poses.push(Pose.all[rng.below(Pose.all.size)]) }
 
   order = shuffled_indexes(laid.size, edit rng)
+  proof each_is_dealt_once(order, layers.size, fakes.size)
   cards = order.map(from => posed(laid[from], poses[from].inverse()))
   answer: Plan = order.map(from => if from < layers.size { some(poses[from]) } else { none })
   var near_misses = List<NearMiss>()
   for decoy, from in order {
+    invariant near_misses.size == order[..decoy].count(dealt => dealt >= layers.size)
+
     if from < layers.size { continue }
     replaces = order.find(fakes[from - layers.size].original) else panic("every layer is dealt")
     near_misses.push(NearMiss { decoy, pose: poses[from], replaces })
@@ -78,4 +97,18 @@ pub fn NearMiss.picture(self, puzzle: Puzzle) -> Picture {
   plan[@replaces] = none
   plan[@decoy] = @pose
   puzzle.deck.stack(plan)
+}
+
+proof fn each_is_dealt_once(order: [Int], layers: Int, fakes: Int) {
+  require layers >= 0, fakes >= 0, is_permutation(order, range_list(0, layers + fakes))
+  claim order.size == layers + fakes
+  claim order.count(from => from < layers) == layers
+  claim order.count(from => from >= layers) == fakes
+
+  count_below(layers + fakes, layers)
+}
+
+proof fn count_below(size: Int, limit: Int) {
+  require size >= 0, limit >= 0
+  claim range_list(0, size).count(index => index < limit) == min(size, limit)
 }

@@ -8,6 +8,10 @@ pub type LayerCount = Int where 3 <= it <= 6, "must be from 3 to 6"
 
 // How many cells of cyan, magenta and yellow it takes to mix the picture.
 pub fn ink_count(picture: Picture) -> Int {
+  claim result == picture.cells.sum(
+    color => Int(color.has_cyan) + Int(color.has_magenta) + Int(color.has_yellow)
+  )
+
   picture.cells.sum(color => inks.count(ink => color.allows(ink)))
 }
 
@@ -15,6 +19,8 @@ pub fn ink_count(picture: Picture) -> Int {
 // on just one card, since real film darkens where an ink lies on itself. The emptiest cards are
 // served first, so that all of them end up about as full.
 pub fn split(target: Picture, layers: LayerCount, edit rng: random.Rng) -> List<Card> {
+  claim result.size == layers
+
   blank = Card { side: target.side, cells: List.filled(target.cells.size, Film.clear) }
   var cards = List.filled(layers, blank), loads = List.filled(layers, 0)
   for cell in shuffled_indexes(target.cells.size, edit rng) {
@@ -31,6 +37,8 @@ pub fn split(target: Picture, layers: LayerCount, edit rng: random.Rng) -> List<
 }
 
 pub fn shuffled_indexes(count: Size, edit rng: random.Rng) -> List<Int> {
+  claim is_permutation(result, range_list(0, count))
+
   var indexes = List.filled_by(count, index => index)
   rng.shuffle(edit indexes)
   indexes
