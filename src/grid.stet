@@ -94,6 +94,35 @@ pub fn posed(card: Card, pose: Pose) -> Card {
   Card { side: card.side, cells }
 }
 
+// Whether the card, in this pose, looks like `face`.
+pub spec fn shows(card: Card, pose: Pose, face: Card) -> Bool {
+  card.side == face.side and every cell, film in face.cells { film_at(card, pose, cell) == film }
+}
+
+// Returns the card to print, so that it shows `face` when it's laid in this pose.
+pub fn turned_away(face: Card, pose: Pose) -> Card {
+  claim shows(result, pose, face)
+
+  card = posed(face, pose.inverse())
+  prove every cell, film in face.cells { film_at(card, pose, cell) == film } by {
+    inverse_undoes(face, card, pose, cell)
+  }
+
+  card
+}
+
+proof fn inverse_undoes(face: Card, card: Card, pose: Pose, cell: Int) {
+  require shows(face, pose.inverse(), card), 0 <= cell < face.cells.size
+  claim film_at(card, pose, cell) == face.cells[cell]
+
+  side = face.side
+  spot = Spot { row: cell / side, column: cell % side }
+  source = pose.source(side, spot)
+  index_splits(source.row, source.column, side)
+  prove pose.inverse().source(side, source) == spot
+  prove film_at(face, pose.inverse(), source.row * side + source.column) == face.cells[cell]
+}
+
 // Whether some turn or flip makes one card look like the other.
 pub fn are_alike(card: Card, other: Card) -> Bool {
   Pose.all.any(pose => posed(card, pose) == other)

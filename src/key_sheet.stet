@@ -2,7 +2,7 @@
 import markup
 import ./draw { caption, heading, letter, page_width, text }
 import ./grid { Pose, differing_cells }
-import ./maker { Kit }
+import ./kit { Kit }
 import ./puzzle { Puzzle }
 
 table instruction(pose: Pose) -> Str {

@@ -6,7 +6,8 @@ import ./card_sheets { card_sheets, max_sheets }
 import ./gallery { Subject }
 import ./grid { Picture }
 import ./key_sheet { key_sheet }
-import ./maker { DecoyCount, Kit, Recipe }
+import ./kit { Kit }
+import ./maker { DecoyCount, Recipe }
 import ./mosaic
 import ./split { LayerCount }
 import ./target_sheet { target_sheet }

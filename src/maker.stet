@@ -1,7 +1,8 @@
 // Makes a puzzle from a picture: splits it, adds decoys, scrambles the cards and has them checked.
 import random
 import ./decoy { Decoy, decoys }
-import ./grid { Card, Picture, Pose, posed }
+import ./grid { Card, Picture, Pose, turned_away }
+import ./kit { Kit, NearMiss, a_near_copy_almost_fits, covers_the_decoys }
 import ./puzzle { Puzzle }
 import ./solver { Deck, Plan }
 import ./split { LayerCount, ink_count, shuffled_indexes, split }
@@ -10,12 +11,6 @@ import ./split { LayerCount, ink_count, shuffled_indexes, split }
 pub type DecoyCount = Int where 0 <= it <= 20, "must be from 0 to 20"
 
 pub data Recipe { layers: LayerCount, decoys: DecoyCount, seed: Int }
-
-// The decoy, in this pose, almost stands in for the card that it `replaces`. Both index the deck.
-pub data NearMiss { decoy: Int, pose: Pose, replaces: Int }
-
-// A puzzle, and what its key says about each decoy, in the deck's order.
-pub data Kit { puzzle: Puzzle, near_misses: List<NearMiss> }
 
 pub table MakeError | message: Str {
   too_little_ink    | "the picture has too few colored cells to put ink on every layer"
@@ -53,6 +48,7 @@ pub fn make(target: Picture, recipe: Recipe) -> Kit {
 
 // Shuffles the layers among the decoys, and prints each card turned away from how it has to lie.
 fn deal(target: Picture, layers: [Card], fakes: [Decoy], edit rng: random.Rng) -> Kit {
+  proved require every fake in fakes { fake.imitates(target, layers) }
   claim result.puzzle.deck.target == target
   claim result.puzzle.deck.cards.size == layers.size + fakes.size
   claim result.puzzle.answer.count(choice => choice is not none) == layers.size
@@ -64,20 +60,26 @@ fn deal(target: Picture, layers: [Card], fakes: [Decoy], edit rng: random.Rng) -
 
   order = shuffled_indexes(laid.size, edit rng)
   proof each_is_dealt_once(order, layers.size, fakes.size)
-  cards = order.map(from => posed(laid[from], poses[from].inverse()))
+  cards = order.map(from => turned_away(laid[from], poses[from]))
   answer: Plan = order.map(from => if from < layers.size { some(poses[from]) } else { none })
-  var near_misses = List<NearMiss>()
-  for decoy, from in order {
-    invariant near_misses.size == order[..decoy].count(dealt => dealt >= layers.size)
-
-    if from < layers.size { continue }
-    replaces = order.find(fakes[from - layers.size].original) else panic("every layer is dealt")
-    near_misses.push(NearMiss { decoy, pose: poses[from], replaces })
-  }
 
   // The layers have no ink to spare, and no decoy fits, so only a bug could fail this check.
   puzzle = Puzzle.checked(Deck { target, cards }, answer) else panic("the puzzle failed its check")
-  Kit { puzzle, near_misses }
+  var near_misses = List<NearMiss>()
+  for decoy, from in order {
+    invariant near_misses.size == order[..decoy].count(dealt => dealt >= layers.size)
+    invariant every miss in near_misses { miss.almost_fits(puzzle) }
+    invariant covers_the_decoys(near_misses, answer[..decoy])
+
+    if from < layers.size { continue }
+    fake = fakes[from - layers.size]
+    replaces = order.find(fake.original) else panic("every layer is dealt")
+    miss = NearMiss { decoy, pose: poses[from], replaces }
+    proof a_near_copy_almost_fits(puzzle, miss, fake.card, layers[fake.original])
+    near_misses.push(miss)
+  }
+
+  Kit(puzzle, near_misses)
 }
 
 // Returns different poses, of which only some are flipped, so the answer needs both turns and
@@ -89,14 +91,6 @@ fn answer_poses(count: Size, edit rng: random.Rng) -> List<Pose> {
     poses = rng.sample(Pose.all, count)
     if 0 < poses.count(pose => pose.is_flipped) < count { return poses }
   }
-}
-
-// Returns the picture that the answer makes with the decoy in place of the card that it imitates.
-pub fn NearMiss.picture(self, puzzle: Puzzle) -> Picture {
-  var plan = copy puzzle.answer
-  plan[@replaces] = none
-  plan[@decoy] = @pose
-  puzzle.deck.stack(plan)
 }
 
 proof fn each_is_dealt_once(order: [Int], layers: Int, fakes: Int) {
