@@ -2,6 +2,7 @@
 import server/scenarios { CommandResult, check_concurrent, main_host, read_file, run_command }
 import ./model { Rows }
 import ./reader { Tile, handled }
+import ./viewer
 
 fn with_tool(scene: fn()) {
   scenarios.run(
@@ -86,12 +87,18 @@ test "a refusal says why, and leaves the last puzzle alone" with scenarios {
   })
 }
 
-fn printed_tiles(name: Str) -> List<Tile> { reader.tiles(read_file("out/{name}") else "") }
+fn printed_tiles(name: Str) -> List<Tile> {
+  svg = read_file("out/{name}") else return []
+  reader.tiles(viewer.view(svg))
+}
 
-fn printed_cards() -> Map<Text, Rows> {
-  var cards = Map<Text, Rows>()
+fn printed_cards() -> Map<Text, Tile> {
+  var cards = Map<Text, Tile>()
   for sheet in 1..=5 {
-    for tile in printed_tiles("cards-{sheet}.svg") { cards[tile.label] = tile.shown() }
+    for tile in printed_tiles("cards-{sheet}.svg") {
+      expect not cards.has(tile.label)
+      cards[tile.label] = tile
+    }
   }
 
   cards
@@ -115,8 +122,9 @@ fn follow_key(layers: Int, decoys: Int) {
     tile = key[2 * step]
     [title, instruction] = tile.words_above.last_items(2) else panic("no instruction")
     expect title == "{step + 1}. Card {tile.label}"
-    laid[tile.label] = handled(cards[tile.label], instruction)
-    expect tile.shown() == laid[tile.label]
+    laid[tile.label] = handled(cards[tile.label].rows, instruction)
+    expect tile.rows == laid[tile.label]
+    expect tile.label_spot == handled(cards[tile.label].label_spot, instruction)
     expect key[2 * step + 1].rows == stacked(target.size, laid.values())
   }
 
@@ -127,7 +135,7 @@ fn follow_key(layers: Int, decoys: Int) {
     (decoy, some(replaced)) = title.cut_text(" in place of ") else panic("no swap")
     expect laid.has(replaced) and not laid.has(decoy)
     var swapped = copy laid
-    swapped[replaced] = handled(cards[decoy], instruction)
+    swapped[replaced] = handled(cards[decoy].rows, instruction)
     expect tile.rows == stacked(target.size, swapped.values())
     expect 1 <= tile.rings.size <= 2
     for row, cells in target {
@@ -160,7 +168,10 @@ test "of all stacks of the printed cards, only the key's cards make the target" 
     follow_key(3, 2)
     cards = printed_cards()
     key = printed_tiles("key.svg")
-    var selections = model.matching_selections(printed_tiles("target.svg")[0].rows, cards.values())
+    var selections = model.matching_selections(
+      printed_tiles("target.svg")[0].rows,
+      cards.map((_, card) => card.rows),
+    )
     selections.dedup()
     expect selections == [cards.keys().map(label => key.any(tile => tile.label == label))]
   })

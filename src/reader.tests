@@ -1,20 +1,17 @@
 // Reads printed sheets back, as someone would who has nothing but the paper.
 import ./model { Rows }
+import ./viewer { Area, Mark, Page, Point }
 
+// A card or a picture: an outline with a grid in it.
 pub data Tile {
-  words_above: List<Text>,
+  edge: Area,
+  grid: Area,
+  words_above: List<Text>,  // from the top down
+  rows: Rows,
   label: Text = "",
-  transform: Text = "",
-  rows: Rows = [],
+  label_spot: Rows = [],         // the tile in eighths, with a 1 where the label starts
   rings: List<(Int, Int)> = [],  // the row and column of each
 }
-
-fn attribute(tag: Str, name: Str) -> Str {
-  rest = tag.cut_text(" {name}=\"").1 else panic("no such attribute")
-  rest.cut('"').0
-}
-
-fn whole_number(text: Str) -> Int { text.cut('.').0.to_int() else panic("not a number") }
 
 table color_name(paint: Str) -> Str {
   "#00aeef" => "cyan"
@@ -27,36 +24,98 @@ table color_name(paint: Str) -> Str {
   else      => "unknown"
 }
 
-pub fn tiles(svg: Str) -> List<Tile> {
-  var found = List<Tile>(), words = List<Text>()
-  for tag in svg.split('<') {
-    content = (tag.cut('>').1 else "").trim()
-    if tag.starts_with("text") and not content.starts_with("Card ") {
-      words.push(content)
-    } else if tag.contains("viewBox=\"0 0 78 78\"") {
-      found.push(Tile { words_above: replace(edit words, []) })
-    } else if edit found.last() is some(tile) {
-      tile.read(tag, content)
+pub fn tiles(page: Page) -> List<Tile> {
+  outlines =
+    page.marks.filter(mark => mark.shape == :rect and mark.fill == "none" and mark.is_stroked)
+  outlines.map(outline => read_tile(page, outline))
+}
+
+fn read_tile(page: Page, outline: Mark) -> Tile {
+  edge = outline.area
+  marks = page.marks.filter(mark => edge.has(mark.area.center()) and mark != outline)
+  lines = marks.filter(is_grid_line).map(line => line.area)
+  side = lines.size / 2 - 1
+  above = page.marks.filter(
+    mark => mark.shape == :text
+      and mark.area.top < edge.top
+      and edge.left < mark.area.left < edge.right
+  )
+  var tile = Tile {
+    edge,
+    grid: ruled_area(lines, side),
+    words_above: above.sorted_by(mark => mark.area.top).map(mark => mark.words),
+    rows: blank(side),
+  }
+
+  for mark in marks {
+    if not is_grid_line(mark) { tile.read(mark) }
+  }
+
+  tile
+}
+
+fn is_grid_line(mark: Mark) -> Bool { mark.shape == :line and mark.is_stroked }
+
+fn blank(side: Int) -> Rows { List.filled(side, List.filled(side, u8(0))) }
+
+// Returns the area that these lines divide into equal cells.
+fn ruled_area(lines: [Area], side: Int) -> Area {
+  var grid = lines[0]
+  for line in lines {
+    grid = Area {
+      left: min(grid.left, line.left),
+      top: min(grid.top, line.top),
+      right: max(grid.right, line.right),
+      bottom: max(grid.bottom, line.bottom),
     }
   }
 
-  found
+  for at in 0..=side {
+    Area { left, top, .. } = cell_area(grid, side, at, at)
+    expect lines.any(line => line.matches(Area { ..grid, left, right: left }))
+    expect lines.any(line => line.matches(Area { ..grid, top, bottom: top }))
+  }
+
+  grid
 }
 
-fn Tile.read(edit self, tag: Str, content: Str) {
-  if tag.starts_with("text") {
-    @label = content.trim_prefix("Card ")
-  } else if tag.starts_with("g transform") {
-    @transform = attribute(tag, "transform").trim()
-  } else if tag.starts_with("svg") and @rows.is_empty() {
-    side = whole_number(attribute(tag, "viewBox").cut_last(' ').1 else "")
-    @rows = List.filled(side, List.filled(side, u8(0)))
-  } else if tag.starts_with("rect") and tag.contains(" width=\"1\"") {
-    ink = model.bits(color_name(attribute(tag, "fill")))
-    @rows[whole_number(attribute(tag, "y"))][whole_number(attribute(tag, "x"))] = ink
-  } else if tag.starts_with("circle") {
-    @rings.push_unique((whole_number(attribute(tag, "cy")), whole_number(attribute(tag, "cx"))))
+fn cell_area(grid: Area, side: Int, row: Int, column: Int) -> Area {
+  (width, height) = (grid.width() / F64(side), grid.height() / F64(side))
+  (left, top) = (grid.left + F64(column) * width, grid.top + F64(row) * height)
+  Area { left, top, right: left + width, bottom: top + height }
+}
+
+// Returns the row and column that a point is in.
+fn cell_at(grid: Area, side: Int, point: Point) -> (Int, Int) {
+  row = ((point.y - grid.top) / grid.height() * F64(side)).floor().to_int(0, side - 1)
+  column = ((point.x - grid.left) / grid.width() * F64(side)).floor().to_int(0, side - 1)
+  (row else panic("a mark is off the grid"), column else panic("a mark is off the grid"))
+}
+
+fn Tile.read(edit self, mark: Mark) {
+  // The label and its pointer are black, so over a cell they'd spoil the mix.
+  if mark.shape is :text | :line {
+    expect @edge.surrounds(mark.area) and not @grid.touches(mark.area)
+    if mark.shape == :text { @read_label(mark) }
+    return
   }
+
+  (row, column) = cell_at(@grid, @rows.size, mark.area.center())
+  cell = cell_area(@grid, @rows.size, row, column)
+  if mark.shape == :circle {
+    expect mark.area.is_centered_on(cell)
+    @rings.push_unique((row, column))
+  } else {
+    expect mark.area.matches(cell)
+    @rows[row][column] = model.bits(color_name(mark.fill))
+  }
+}
+
+fn Tile.read_label(edit self, mark: Mark) {
+  @label = mark.words.strip_prefix("Card ") else panic("not a label")
+  (row, column) = cell_at(@edge, 8, mark.area.center())
+  @label_spot = blank(8)
+  @label_spot[row][column] = 1
 }
 
 // Follows one of the key's instructions, such as "flip, turn left".
@@ -73,18 +132,5 @@ pub fn handled(card: Rows, instruction: Str) -> Rows {
     }
   }
 
-  rows
-}
-
-// What a viewer shows for a card's tile. SVG applies the last transform first.
-pub fn Tile.shown(self) -> Rows {
-  var rows = if @transform.ends_with("translate(78 0) scale(-1 1)") {
-    model.flipped(@rows)
-  } else {
-    @rows
-  }
-
-  degrees = whole_number(@transform.trim_prefix("rotate(").cut(' ').0)
-  for _ in 0..degrees / 90 { rows = model.turned(rows) }
   rows
 }

@@ -38,6 +38,10 @@ pub fn Area.matches(self, other: Area) -> Bool {
     and is_near(@bottom, other.bottom)
 }
 
+pub fn Area.is_centered_on(self, other: Area) -> Bool {
+  is_near(@center().x, other.center().x) and is_near(@center().y, other.center().y)
+}
+
 pub fn Area.has(self, point: Point) -> Bool {
   @left < point.x < @right and @top < point.y < @bottom
 }
