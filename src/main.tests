@@ -1,8 +1,11 @@
 // These tests run the real main on a simulated machine.
-import server/scenarios { CommandResult, check_concurrent, main_host, read_file, run_command }
+import random
+import server/scenarios {
+  CommandResult, check_concurrent, main_host, read_file, run_command, write_file,
+}
 import ./model { Rows }
 import ./reader { Tile, handled }
-import ./viewer
+import ./viewer { is_near }
 
 fn with_tool(scene: fn()) {
   scenarios.run(
@@ -87,6 +90,10 @@ test "a refusal says why, and leaves the last puzzle alone" with scenarios {
   })
 }
 
+const sheet_names = ["cards-1", "cards-2", "cards-3", "cards-4", "cards-5", "target", "key"]
+
+fn saved_sheets() -> List<Text> { sheet_names.filter_map(name => read_file("out/{name}.svg")) }
+
 fn printed_tiles(name: Str) -> List<Tile> {
   svg = read_file("out/{name}") else return []
   reader.tiles(viewer.view(svg))
@@ -130,10 +137,12 @@ fn follow_key(layers: Int, decoys: Int) {
 
   expect stacked(target.size, laid.values()) == target
 
+  var exposed = Set<Text>()
   for tile in key[2 * layers..] {
     [title, instruction] = tile.words_above.last_items(2) else panic("no instruction")
     (decoy, some(replaced)) = title.cut_text(" in place of ") else panic("no swap")
-    expect laid.has(replaced) and not laid.has(decoy)
+    expect laid.has(replaced) and not laid.has(decoy) and not exposed.has(decoy)
+    exposed.add(decoy)
     var swapped = copy laid
     swapped[replaced] = handled(cards[decoy].rows, instruction)
     expect tile.rows == stacked(target.size, swapped.values())
@@ -174,5 +183,73 @@ test "of all stacks of the printed cards, only the key's cards make the target" 
     )
     selections.dedup()
     expect selections == [cards.keys().map(label => key.any(tile => tile.label == label))]
+  })
+}
+
+// A square grid in the middle of a square card stays in place however the card is turned or
+// flipped.
+fn expect_cut_cards_to_line_up() {
+  [target, frame] = printed_tiles("target.svg") else panic("no target and frame")
+  expect frame.rows.flatten().all(ink => ink == 0)
+  size = target.grid.width()
+  expect size / F64(target.rows.size) >= 2.0
+  for tile in printed_cards().values() + [target, frame] {
+    expect is_near(tile.edge.width(), 78.0) and is_near(tile.edge.height(), 78.0)
+    expect is_near(tile.grid.width(), size) and is_near(tile.grid.height(), size)
+    expect tile.grid.is_centered_on(tile.edge)
+    expect tile.rows.size == target.rows.size
+  }
+}
+
+test "for a mosaic of any size, the cut cards line up and the key makes that mosaic"
+    with scenarios {
+  set_time_limit(120s)
+  side = each(2..=32)
+  var rng = random.new(side)
+  rows = model.square(side, List.filled_by(side * side, _ => u8(rng.below(8))))
+  letters = rows.map(row => row.map(bits => ".cmbygrk"[bits]) + ['\n']).flatten()
+  layers = 3 + (side - 2) % 4
+  with_tool(() => {
+    write_file("own.txt", letters)
+    expect run_command("out --mosaic own.txt --layers {layers} --decoys 2 --seed 1").exit_code == 0
+    expect printed_tiles("target.svg")[0].rows == rows
+    expect_cut_cards_to_line_up()
+    follow_key(layers, 2)
+  })
+}
+
+fn expect_room_for_everything(svg: Str) {
+  page = viewer.view(svg)
+
+  // A4 is the narrower and Letter the shorter, and a printer may need 10 mm at each edge.
+  expect page.area.width() <= 210.0 - 20.0 and page.area.height() <= 279.4 - 20.0
+  for mark in page.marks { expect page.area.surrounds(mark.area) }
+  tiles = reader.tiles(page)
+  for index, tile in tiles {
+    expect not tiles[..index].any(earlier => earlier.edge.touches(tile.edge))
+  }
+}
+
+test "any number of cards stay on their sheets and apart, and the rules count them" with scenarios {
+  set_time_limit(120s)
+  (layers, decoys) = (each(3..=6), each(0..=20))
+  with_tool(() => {
+    write_file("own.txt", "rg..\n..b.\ny...\n...c")
+    options = "--mosaic own.txt --layers {layers} --decoys {decoys} --seed 1"
+    expect run_command("out {options}").exit_code == 0
+    for svg in saved_sheets() { expect_room_for_everything(svg) }
+    expect printed_cards().size == layers + decoys
+    expect_cut_cards_to_line_up()
+    rules = viewer.view(read_file("out/target.svg") else "").marks.map(mark => mark.words)
+    expect rules.any(rule => rule.starts_with("Choose {layers} of the {layers + decoys} cards,"))
+  })
+}
+
+test "each card is printed as the key says to start it, with its label readable at the top"
+    with scenarios {
+  with_tool(() => {
+    expect run_command("out --seed 1").exit_code == 0
+    expect viewer.view(read_file("out/cards-1.svg") else "").marks.all(mark => mark.is_upright)
+    expect printed_cards().count((_, card) => card.label_spot[0].has(1)) == 6
   })
 }
