@@ -13,7 +13,8 @@ pub data Tile {
   rings: List<(Int, Int)> = [],  // the row and column of each
 }
 
-table color_name(paint: Str) -> Str {
+pub table color_name(paint: Str) -> Str {
+  "#ffffff" => "white"
   "#00aeef" => "cyan"
   "#ec008c" => "magenta"
   "#fff200" => "yellow"
