@@ -1,6 +1,6 @@
 import ./color { Color }
 import ./gallery { Subject }
-import ./grid { differing_cells }
+import ./grid { Side, differing_cells }
 import ./model
 import ./mosaic
 
@@ -15,6 +15,31 @@ fn expect_as_ordered(kit: Kit, recipe: Recipe) {
     expect puzzle.answer[miss.decoy] is none and puzzle.answer[miss.replaces] is not none
     expect 1 <= differing_cells(miss.picture(puzzle), puzzle.deck.target).size <= 2
   }
+
+  expect poses.all(pose => poses.count(other => other == pose) == 1)
+  expect not poses.all(pose => pose.is_flipped)
+  expect_even_inks(kit)
+  for index, miss in kit.near_misses {
+    faces = model.faces(model.card_rows(puzzle.deck.cards[miss.decoy]))
+    for earlier in kit.near_misses[..index] {
+      expect not faces.has(model.card_rows(puzzle.deck.cards[earlier.decoy]).flatten())
+    }
+  }
+}
+
+fn expect_even_inks(kit: Kit) {
+  deck = kit.puzzle.deck
+  inked = deck.cards.map(card => card.cells.count(film => film != :clear))
+  for miss in kit.near_misses { expect inked[miss.decoy] == inked[miss.replaces] }
+  var loads = List<Int>()
+  for card, choice in kit.puzzle.answer {
+    if choice is not none { loads.push(inked[card]) }
+  }
+
+  expect loads.all(load => loads.all(other => load - other <= 1))
+
+  // The answer makes the target, so with no more ink than that, none lies on itself.
+  expect loads.sum() == deck.target.cells.sum(color => Int(model.bits(color.name).count_ones()))
 }
 
 test "each picture of the gallery makes any puzzle" (subject: Subject, recipe: Recipe) {
@@ -32,6 +57,26 @@ test "any small picture makes a puzzle, or is refused" (colors: [Color; 9], reci
   }
 
   expect_as_ordered(kit, recipe)
+}
+
+// A smaller picture may rightly be refused.
+type LargerSide = Side where it >= 5
+
+test "a larger picture of random colors makes any puzzle" (side: LargerSide, recipe: Recipe) {
+  set_time_limit(120s)
+  var rng = random.new(recipe.seed)
+  cells = List.filled_by(side * side, _ => Color.all[rng.below(8)])
+  expect_as_ordered(make(Picture { side, cells }, recipe), recipe)
+}
+
+test "the answer's cards aren't always the same letters" {
+  answers = List.filled_by(
+    20,
+    seed => make(Subject.boat.picture(), Recipe { layers: 3, decoys: 3, seed }).puzzle.answer,
+  )
+  for card in 0..6 {
+    expect 0 < answers.count(answer => answer[card] is none) < answers.size
+  }
 }
 
 test "trying every stack finds only the answer's cards, even for symmetric pictures" {
