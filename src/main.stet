@@ -66,6 +66,10 @@ fn report(exit_code: u8, message: Str) -> u8 {
 }
 
 fn main() -> u8 {
+  // A run that's refused changes no file.
+  claim before replace_sheets(_, _) { maker.make returned _ }
+  claim never uses files except [files.read, replace_sheets]
+
   options = cli.read<Options>("panes") catch e { return cli.report(e) }
   Options { layers, decoys, .. } = options
   seed = options.seed else Random.below(1_000_000)

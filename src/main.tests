@@ -68,6 +68,23 @@ test "a disk that fails at any step never leaves a mix of two puzzles" with scen
   })
 }
 
+test "a kill or a power cut leaves only whole sheets, and all of one puzzle" with scenarios {
+  set_time_limit(120s)
+  with_tool(() => {
+    command = "out --mosaic cross.txt --seed 2"
+    expect run_command(command).exit_code == 0
+    later = saved_sheets()
+    expect run_command("out --mosaic cross.txt --decoys 3 --seed 1").exit_code == 0
+    earlier = saved_sheets()
+    run = simulate(() => run_command(command))
+    left = saved_sheets()
+    expect left.all(svg => earlier.has(svg)) or left.all(svg => later.has(svg))
+    if run.exit_code == 0 { expect left == later }
+    expect run_command(command).exit_code == 0 and saved_sheets() == later
+    expect read_file("out/plan.txt") == "Monday"
+  })
+}
+
 test "two runs into one folder act as if one came after the other" with scenarios {
   with_tool(() => check_concurrent("out --seed 1 --decoys 3", "out --seed 2"))
 }
