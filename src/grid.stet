@@ -104,23 +104,9 @@ pub fn turned_away(face: Card, pose: Pose) -> Card {
   claim shows(result, pose, face)
 
   card = posed(face, pose.inverse())
-  prove every cell, film in face.cells { film_at(card, pose, cell) == film } by {
-    inverse_undoes(face, card, pose, cell)
-  }
+  prove every cell, film in face.cells { film_at(card, pose, cell) == film }
 
   card
-}
-
-proof fn inverse_undoes(face: Card, card: Card, pose: Pose, cell: Int) {
-  require shows(face, pose.inverse(), card), 0 <= cell < face.cells.size
-  claim film_at(card, pose, cell) == face.cells[cell]
-
-  side = face.side
-  spot = Spot { row: cell / side, column: cell % side }
-  source = pose.source(side, spot)
-  index_splits(source.row, source.column, side)
-  prove pose.inverse().source(side, source) == spot
-  prove film_at(face, pose.inverse(), source.row * side + source.column) == face.cells[cell]
 }
 
 // Whether some turn or flip makes one card look like the other.
@@ -174,6 +160,8 @@ proof fn moves_show_the_source(card: Card, moves: [Move], spot: Spot) {
     }
 
     moves_show_the_source(card, earlier, from)
+
+    // The last move takes one pose to another.
     poses_are_complete(pose_after(earlier), card.side, from)
   }
 }

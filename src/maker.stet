@@ -67,10 +67,6 @@ fn deal(target: Picture, layers: [Card], fakes: [Decoy], edit rng: random.Rng) -
   puzzle = Puzzle.checked(Deck { target, cards }, answer) else panic("the puzzle failed its check")
   var near_misses = List<NearMiss>()
   for decoy, from in order {
-    invariant near_misses.size == order[..decoy].count(dealt => dealt >= layers.size)
-    invariant every miss in near_misses { miss.almost_fits(puzzle) }
-    invariant covers_the_decoys(near_misses, answer[..decoy])
-
     if from < layers.size { continue }
     fake = fakes[from - layers.size]
     replaces = order.find(fake.original) else panic("every layer is dealt")

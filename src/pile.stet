@@ -84,6 +84,7 @@ proof fn same_color(deck: Deck, pile: [Laid], cell: Int) {
     prove pose_in(pile, laid.card) == pose_after(laid.moves)
   }
 
+  // The two have the same inks, and a blend depends on nothing else.
   prove every film in piled { planned.has(film) }
   prove every card, film in planned { film == :clear or piled.has(film) } by {
     if pile.find_where(laid => laid.card == card) is some(at) { prove piled[at] == film }
