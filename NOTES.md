@@ -16,7 +16,8 @@
 2. Every card of the answer is needed.
 3. No other selection of cards makes the target, however they're turned and flipped.
 4. The order of a stack never matters, and never counts as another solution.
-5. A decoy almost fits: in place of one of the answer's cards, it gets only one or two cells wrong.
+5. A decoy almost fits: laid as the key says, in place of one of the answer's cards, it gets only one
+   or two cells wrong.
 6. The sheets that I print show the puzzle that was checked, and never a mix of two puzzles.
 
 ## Other rules

@@ -39,18 +39,37 @@ if it can't save the sheets.
 - No other selection of cards does, of any size, however they're turned and flipped. So each card of
   the answer is needed.
 
-**Proved:**
+**Proved,** of the puzzle that's handed to the drawing code:
 - That check is right. Its search finds every stack that matches and no others, though it skips poses
   that show a wrong ink, and no puzzle can be built without passing it.
-- The eight poses cover every way to turn and flip a card.
+- The check covers what hands can do. Take any of the cards, give each any series of quarter turns and
+  flips, and pile them edge to edge in any order: if the pile shows the target, it has just the answer's
+  cards. In the answer's poses, those cards show it in every order (src/pile.stet).
 - In the mixing table a film adds its own ink and removes none, so stacking order never changes a color.
+- The puzzle has the picture, and the numbers of answer cards and decoys, that were asked for. Reading
+  the options and the mosaic is only tested.
+- Every decoy has a pose in which, in place of one of the answer's cards, it gets just one or two cells
+  wrong (src/kit.stet).
+- A picture is refused for too little ink just when it has fewer inks than layers, and never for too
+  few decoys if none were asked for. A run that's refused changes no file.
+
+The proofs don't say that a puzzle is found. One that failed its check would stop the program with
+nothing saved.
 
 **Only tested:**
-- Looking up a cell of a turned card, which the proofs and the search share. The search is also
-  compared with a separate solver that tries everything.
-- The sheets show the puzzle that was checked. Tests read the SVG back, follow the key, and solve it.
-- A decoy, in place of the card that it imitates, gets just one or two cells wrong.
-- Each gallery picture makes a puzzle for the numbers of cards allowed.
-- A failed save, or two runs at once, never leaves the sheets of two puzzles in one folder.
+- Puzzles are found, and pass the check: for the gallery, and for random mosaics of 5 to 32 cells a side.
+- The sheets show the puzzle that was checked. For every size from 2 to 32, tests work out where the
+  SVG's marks land, and follow the key with the printed cards. They also solve three printed puzzles by
+  trying every stack.
+- Cut cards line up: the cells are centered within the cut edge, and the cards, the target and the
+  frame are of one size. Any number of cards stay on their sheets without touching. Of a line of text,
+  only its anchor is tested, and not its width.
+- Each swatch of the printed mixing table has the right color, place and name.
+- The answer's cards are equally full, give or take one cell, and never put an ink on itself. A decoy
+  has as much ink as the card that it imitates, and no two decoys look alike.
+- The answer's cards take turns at being imitated, while they have decoys left. On pictures of up to 4
+  cells a side, each choice is compared with a list of every possible decoy.
+- A failed save, a kill, a power cut, or two runs at once, never leaves the sheets of two puzzles in
+  one folder. A save that's cut short may leave some sheets missing.
 
 It hasn't been tried on real film, where the shades will depend on the printer.
