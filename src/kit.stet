@@ -44,12 +44,14 @@ pub spec fn NearMiss.swapped(self, answer: [Pose?]) -> [Pose?] {
 
 // Whether the swap gets just one or two cells wrong.
 pub spec fn NearMiss.almost_fits(self, puzzle: Puzzle) -> Bool {
-  Picture { cells, .. } = puzzle.deck.target
-  @is_swap(puzzle.answer)
-    and 1
-      <= range_list(0, cells.size)
-        .count(cell => blend(films_at(puzzle.deck, @swapped(puzzle.answer), cell)) != cells[cell])
-      <= 2
+  @is_swap(puzzle.answer) and 1 <= wrong_cells(puzzle.deck, @swapped(puzzle.answer)) <= 2
+}
+
+spec fn wrong_cells(deck: Deck, plan: [Pose?]) -> Int {
+  require plan.size == deck.cards.size
+
+  wanted = deck.target.cells
+  range_list(0, wanted.size).count(cell => blend(films_at(deck, plan, cell)) != wanted[cell])
 }
 
 // Returns the picture that the answer makes with the decoy in place of the card that it imitates.
