@@ -52,6 +52,14 @@ test "a smaller puzzle leaves none of a larger one's sheets, and keeps other fil
   })
 }
 
+test "the folder may be spelled in any way" with scenarios {
+  folder = each("out/", "out/.", "./out/./", "out//", "out/../out")
+  with_tool(() => {
+    expect run_command("{folder} --seed 1").exit_code == 0
+    expect saved_sheets().size == 3
+  })
+}
+
 test "a disk that fails at any step never leaves a mix of two puzzles" with scenarios {
   step = each(0..30)
   with_tool(() => {
