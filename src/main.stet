@@ -52,13 +52,13 @@ fn sheets(kit: Kit, stamp: Str) -> List<(Text, Text)> {
 }
 
 // An earlier puzzle's sheets all go first, so that not even a failure leaves a mix of two puzzles.
-fn replace_sheets(folder: Path, files: [(Text, Text)]) {
-  io.make_folders(folder)
-  _lock = io.lock("{folder}/")
-  for index in 0..max_sheets { io.remove("{folder}/{card_sheet_name(index)}") }
-  io.remove("{folder}/{target_name}")
-  io.remove("{folder}/{key_name}")
-  for (name, svg) in files { io.save("{folder}/{name}", svg) }
+fn replace_sheets(path: Path, files: [(Text, Text)]) {
+  folder = io.Folder.open_or_create(path)
+  _lock = folder.lock()
+  for index in 0..max_sheets { folder.remove(card_sheet_name(index)) }
+  folder.remove(target_name)
+  folder.remove(key_name)
+  for (name, svg) in files { folder.save(name, svg) }
 }
 
 fn report(exit_code: u8, message: Str) -> u8 {
