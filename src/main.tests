@@ -52,6 +52,16 @@ test "a smaller puzzle leaves none of a larger one's sheets, and keeps other fil
   })
 }
 
+test "a drawing of my own that's named key.svg is kept" with scenarios {
+  drawing = `<svg xmlns="http://www.w3.org/2000/svg"><title>A door key</title></svg>`
+  with_tool(() => {
+    write_file("out/key.svg", drawing)
+    run = run_command("out --seed 1")
+    expect saved_sheets() == [drawing]
+    expect run == refusal(3, "key.svg isn't a puzzle's sheet. Move it, or choose another folder")
+  })
+}
+
 test "the folder may be spelled in any way" with scenarios {
   folder = each("out/", "out/.", "./out/./", "out//", "out/../out")
   with_tool(() => {
