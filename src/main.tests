@@ -1,7 +1,7 @@
 // These tests run the real main on a simulated machine.
 import random
 import server/scenarios {
-  CommandResult, check_concurrent, main_host, read_file, run_command, write_file,
+  CommandResult, check_concurrent, main_host, read_file, read_file_bytes, run_command, write_file,
 }
 import ./model { Rows }
 import ./reader { Tile, handled }
@@ -59,6 +59,30 @@ test "a drawing of my own that's named key.svg is kept" with scenarios {
     run = run_command("out --seed 1")
     expect saved_sheets() == [drawing]
     expect run == refusal(3, "key.svg isn't a puzzle's sheet. Move it, or choose another folder")
+  })
+}
+
+test "no file that it didn't make is lost, and a run that one blocks changes nothing" (
+  contents: List<u8>,
+  has_earlier_puzzle: Bool,
+) with scenarios {
+  set_time_limit(120s)
+  name = each(sheet_names.list() + ["cards-0", "cards-6", "door-key"])
+  with_tool(() => {
+    if has_earlier_puzzle {
+      expect run_command("out --mosaic cross.txt --seed 1").exit_code == 0
+    }
+
+    write_file("out/{name}.svg", contents)
+    before = sheet_names.map(sheet => read_file_bytes("out/{sheet}.svg"))
+    run = run_command("out --mosaic cross.txt --seed 2")
+    after = sheet_names.map(sheet => read_file_bytes("out/{sheet}.svg"))
+    expect read_file_bytes("out/{name}.svg") == contents
+    if sheet_names.has(name) {
+      expect run.exit_code == 3 and after == before
+    } else {
+      expect run.exit_code == 0 and after != before
+    }
   })
 }
 
