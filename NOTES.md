@@ -19,6 +19,7 @@
 5. A decoy almost fits: laid as the key says, in place of one of the answer's cards, it gets only one
    or two cells wrong.
 6. The sheets that I print show the puzzle that was checked, and never a mix of two puzzles.
+7. A file of my own is never removed or replaced, even if it has a sheet's name.
 
 ## Other rules
 - The answer's cards have the same number of inked cells, give or take one, and a decoy has as many
@@ -32,5 +33,6 @@
 - The search for decoys gives up after 100 splits of the picture, so for a tiny or very dark picture
   another seed may succeed. An all-black picture has no decoys.
 - Saving first removes cards-1.svg to cards-5.svg, target.svg and key.svg from the folder, and leaves
-  other files alone. A run that's refused changes nothing.
+  other files alone. If one of those names holds anything but a sheet, the run is refused. A sheet is
+  known by its opening tag. A run that's refused changes nothing.
 - A mosaic's letters may be in either case, and its spaces and blank lines are ignored.

@@ -30,7 +30,8 @@ For a picture of your own, write a square of 2 to 32 rows in the letters `c`yan,
     tmp/panes tmp/hut --mosaic tmp/hut.txt --layers 3
 
 It exits with 1 if it can't make that puzzle from the picture, 2 for a wrong option or mosaic, and 3
-if it can't save the sheets.
+if it can't save the sheets. They replace an earlier puzzle's, but if a file of your own has the name of
+a sheet, it saves nothing.
 
 ## How sure it is
 
@@ -69,6 +70,7 @@ nothing saved.
   has as much ink as the card that it imitates, and no two decoys look alike.
 - The answer's cards take turns at being imitated, while they have decoys left. On pictures of up to 4
   cells a side, each choice is compared with a list of every possible decoy.
+- A file that isn't a sheet is never lost, and a run that one blocks changes nothing.
 - A failed save, a kill, a power cut, or two runs at once, never leaves the sheets of two puzzles in
   one folder. A save that's cut short may leave some sheets missing.
 

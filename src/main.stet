@@ -3,6 +3,7 @@ import cli
 import io
 import system
 import ./card_sheets { card_sheets, max_sheets }
+import ./draw
 import ./gallery { Subject }
 import ./grid { Picture }
 import ./key_sheet { key_sheet }
@@ -51,13 +52,28 @@ fn sheets(kit: Kit, stamp: Str) -> List<(Text, Text)> {
   files
 }
 
+type NotASheet { name: Text }
+
+NotASheet is Shown {
+  fn text(self) -> Text {
+    "{@name} isn't a puzzle's sheet. Move it, or choose another folder"
+  }
+}
+
+// Fails unless each name is free or holds a sheet, since a key.svg may be someone's own drawing.
+fn check_replaceable(folder: io.Folder, names: [Text]) {
+  for name in names {
+    if folder.exists(name) and not draw.is_page(folder.read(name)) { fail NotASheet { name } }
+  }
+}
+
 // An earlier puzzle's sheets all go first, so that not even a failure leaves a mix of two puzzles.
 fn replace_sheets(path: Path, files: [(Text, Text)]) {
   folder = io.Folder.open_or_create(path)
   _lock = folder.lock()
-  for index in 0..max_sheets { folder.remove(card_sheet_name(index)) }
-  folder.remove(target_name)
-  folder.remove(key_name)
+  names = List.filled_by(max_sheets, card_sheet_name) + [target_name, key_name]
+  check_replaceable(folder, names)
+  for name in names { folder.remove(name) }
   for (name, svg) in files { folder.save(name, svg) }
 }
 

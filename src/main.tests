@@ -86,6 +86,22 @@ test "no file that it didn't make is lost, and a run that one blocks changes not
   })
 }
 
+// A change to how a page begins would block every folder that has a puzzle in it already.
+test "a sheet that an earlier version saved is replaced" with scenarios {
+  sheet = """
+    <svg xmlns="http://www.w3.org/2000/svg" width="190mm" height="250mm"
+      viewBox="0 0 190 250" font-family="Helvetica, Arial, sans-serif" fill="#231f20"
+      style="background: white">
+    <title>Cards, sheet 2 of 2</title>
+    </svg>
+    """
+  with_tool(() => {
+    write_file("out/cards-2.svg", sheet)
+    expect run_command("out --seed 1").exit_code == 0
+    expect read_file("out/cards-2.svg") is none
+  })
+}
+
 test "the folder may be spelled in any way" with scenarios {
   folder = each("out/", "out/.", "./out/./", "out//", "out/../out")
   with_tool(() => {
