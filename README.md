@@ -52,7 +52,9 @@ a sheet, it saves nothing.
 - Every decoy has a pose in which, in place of one of the answer's cards, it gets just one or two cells
   wrong (src/kit.stet).
 - A picture is refused for too little ink just when it has fewer inks than layers, and never for too
-  few decoys if none were asked for. A run that's refused changes no file.
+  few decoys if none were asked for. A run that exits with 1 or 2 changes no file.
+- No file is removed until its name has passed the check for files of your own, and nothing is saved
+  before that check. Telling a sheet from another file is only tested.
 
 The proofs don't say that a puzzle is found. One that failed its check would stop the program with
 nothing saved.

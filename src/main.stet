@@ -69,6 +69,19 @@ fn check_replaceable(folder: io.Folder, names: [Text]) {
 
 // An earlier puzzle's sheets all go first, so that not even a failure leaves a mix of two puzzles.
 fn replace_sheets(path: Path, files: [(Text, Text)]) {
+  claim before io.Folder.remove(_, name) {
+    any check_replaceable(_, checked) returned _ { checked.has(name) }
+  }
+
+  claim before io.Folder.save { check_replaceable returned _ }
+  claim never uses files except [
+    files.read,
+    io.Folder.open_or_create,
+    io.Folder.lock,
+    io.Folder.remove,
+    io.Folder.save,
+  ]
+
   folder = io.Folder.open_or_create(path)
   _lock = folder.lock()
   names = List.filled_by(max_sheets, card_sheet_name) + [target_name, key_name]
@@ -84,6 +97,7 @@ fn report(exit_code: u8, message: Str) -> u8 {
 fn main() -> u8 {
   // A run that's refused changes no file.
   claim before replace_sheets(_, _) { maker.make returned _ }
+  claim if result is 1 | 2 { replace_sheets never called }
   claim never uses files except [files.read, replace_sheets]
 
   options = cli.read<Options>("panes") catch e { return cli.report(e) }
