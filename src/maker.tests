@@ -69,6 +69,13 @@ test "a larger picture of random colors makes any puzzle" (side: LargerSide, rec
   expect_as_ordered(make(Picture { side, cells }, recipe), recipe)
 }
 
+test "a night sky with one red star makes a puzzle" {
+  night = "kkkkkkkk\n"
+  target = mosaic.parse("{night}kkrkkkkk\n{night.repeat(6)}")
+  recipe = Recipe { layers: 4, decoys: 2, seed: each(1..=5) }
+  expect_as_ordered(make(target, recipe), recipe)
+}
+
 test "the answer's cards aren't always the same letters" {
   answers = List.filled_by(
     20,
