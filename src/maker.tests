@@ -69,6 +69,21 @@ test "a larger picture of random colors makes any puzzle" (side: LargerSide, rec
   expect_as_ordered(make(Picture { side, cells }, recipe), recipe)
 }
 
+// Large enough for one card of a dark picture to have all 20 decoys, and small enough to be quick.
+type RoomySide = Side where 8 <= it <= 11
+
+// These pictures have the fewest places for a wrong ink.
+test "one speck of any color, anywhere on black, makes any puzzle" (
+  side: RoomySide,
+  recipe: Recipe,
+) {
+  set_time_limit(120s)
+  speck = each(Color.all.filter(color => color != :black))
+  var rng = random.new(recipe.seed), cells = List.filled(side * side, Color.black)
+  cells[rng.below(cells.size)] = speck
+  expect_as_ordered(make(Picture { side, cells }, recipe), recipe)
+}
+
 test "a night sky with one red star makes a puzzle" {
   night = "kkkkkkkk\n"
   target = mosaic.parse("{night}kkrkkkkk\n{night.repeat(6)}")
