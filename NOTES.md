@@ -30,8 +30,8 @@
   that has no decoy left is passed over, so a tiny or dark picture's counts can be uneven.
 - The key gives each of the answer's cards a different pose, and flips some of them but not all.
 - A picture with fewer inks in all its cells than there are layers is refused.
-- The search for decoys gives up after 100 splits of the picture, so for a tiny or very dark picture
-  another seed may succeed. An all-black picture has no decoys.
+- The search for decoys gives up after 200 splits of the picture, so for a tiny picture another seed
+  may succeed. A very dark picture's decoys may all imitate one card, and an all-black one has none.
 - Saving first removes cards-1.svg to cards-5.svg, target.svg and key.svg from the folder, and leaves
   other files alone. If one of those names holds anything but a sheet, the run is refused. A sheet is
   known by its opening tag. A run that's refused changes nothing.

@@ -60,7 +60,8 @@ The proofs don't say that a puzzle is found. One that failed its check would sto
 nothing saved.
 
 **Only tested:**
-- Puzzles are found, and pass the check: for the gallery, and for random mosaics of 5 to 32 cells a side.
+- Puzzles are found, and pass the check: for the gallery, for random mosaics of 5 to 32 cells a side,
+  and for black ones of 8 to 11 with a single speck of color.
 - The sheets show the puzzle that was checked. For every size from 2 to 32, tests work out where the
   SVG's marks land, and follow the key with the printed cards. They also solve three printed puzzles by
   trying every stack.

@@ -1,9 +1,9 @@
 // Makes decoys, each a copy of one of the answer's cards with a single ink out of place.
 import random
 import ./color { Film, inks }
-import ./grid { Card, Picture, Pose, are_alike, neighbors }
+import ./grid { Card, Picture, Pose, are_alike, counterparts, neighbors }
 import ./solver { fits }
-import ./split { shuffled_indexes }
+import ./split { gather, shuffled_indexes }
 
 // `card` lies the same way as the layer that it imitates, whose index is `original`.
 pub data Decoy { card: Card, original: Int }
@@ -47,6 +47,13 @@ pub fn decoys(target: Picture, layers: [Card], count: Size, edit rng: random.Rng
   for _ in 0..count { made.push(try next_decoy(target, layers, made, edit rng)) }
 
   made
+}
+
+// In a dark picture, nearly any stray can be turned out of sight. So this picks one, and gathers
+// its ink onto the first layer, until every pose would bring that ink to the stray's cell.
+pub fn make_room(target: Picture, edit layers: [Card], edit rng: random.Rng) {
+  stray = strays(target, edit rng).first() else return
+  gather(edit layers, stray.ink, counterparts(target.side, stray.cell), edit rng)
 }
 
 fn next_decoy(target: Picture, layers: [Card], made: [Decoy], edit rng: random.Rng) -> Decoy? {

@@ -135,6 +135,16 @@ pub fn neighbors(side: Side, cell: Int) -> List<Int> {
   found
 }
 
+// Returns the cells that a turn or a flip can bring to this one. Some may be repeated.
+pub fn counterparts(side: Side, cell: Int) -> List<Int> {
+  require 0 <= cell < side * side
+
+  Pose.all.map(pose => {
+    source = pose.source(side, Spot { row: cell / side, column: cell % side })
+    source.row * side + source.column
+  })
+}
+
 // However long a card is turned and flipped, it ends up showing what `film_at` gives for one pose.
 pub proof fn moves_end_in_a_pose(card: Card, moves: [Move], cell: Int) {
   require 0 <= cell < card.cells.size

@@ -29,3 +29,8 @@ test "neighbors stop at the edges" {
   expect neighbors(3, 2) == [1, 5]
   expect neighbors(3, 6) == [3, 7]
 }
+
+test "a cell's counterparts are its images in every mirror and turn" {
+  expect counterparts(4, 1).sorted() == [1, 2, 4, 7, 8, 11, 13, 14]
+  expect counterparts(3, 4).all(cell => cell == 4)
+}

@@ -1,6 +1,6 @@
 // Makes a puzzle from a picture: splits it, adds decoys, scrambles the cards and has them checked.
 import random
-import ./decoy { Decoy, decoys }
+import ./decoy { Decoy, decoys, make_room }
 import ./grid { Card, Picture, Pose, turned_away }
 import ./kit { Kit, NearMiss, a_near_copy_almost_fits, covers_the_decoys }
 import ./puzzle { Puzzle }
@@ -18,7 +18,10 @@ pub table MakeError | message: Str {
 }
 
 // A small or dark picture has few decoys, and another split of it may have more.
-const splits_to_try = 100
+const splits_to_try = 200
+
+// The first splits are left to chance. The rest make room for decoys, which favors one card.
+const plain_splits = 100
 
 pub fn make(target: Picture, recipe: Recipe) -> Kit {
   claim if succeeds { result.puzzle.deck.target == target }
@@ -37,7 +40,8 @@ pub fn make(target: Picture, recipe: Recipe) -> Kit {
   for tried in 0..splits_to_try {
     invariant tried == 0 or recipe.decoys > 0
 
-    layers = split(target, recipe.layers, edit rng)
+    var layers = split(target, recipe.layers, edit rng)
+    if tried >= plain_splits { make_room(target, edit layers, edit rng) }
     if decoys(target, layers, recipe.decoys, edit rng) is some(found) {
       return deal(target, layers, found, edit rng)
     }

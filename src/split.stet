@@ -36,6 +36,31 @@ pub fn split(target: Picture, layers: LayerCount, edit rng: random.Rng) -> List<
   cards
 }
 
+// Moves the ink of these cells onto the first card. The stack's colors don't change, and nor does
+// how full each card is, so a cell is skipped if the first card has nothing to give in return.
+pub fn gather(edit cards: [Card], ink: Film, cells: [Int], edit rng: random.Rng) {
+  for cell in cells {
+    holder = cards.find_where(card => card.cells[cell] == ink) else continue
+    if cards[0].cells[cell] == :clear {
+      given = shuffled_indexes(cards[0].cells.size, edit rng).first_where(other => {
+        not cells.has(other)
+          and cards[0].cells[other] != :clear
+          and cards[holder].cells[other] == :clear
+      }) else continue
+
+      trade_with_first(edit cards, holder, given)
+    }
+
+    trade_with_first(edit cards, holder, cell)
+  }
+}
+
+fn trade_with_first(edit cards: [Card], other: Int, cell: Int) {
+  film = cards[0].cells[cell]
+  cards[0].cells[cell] = cards[other].cells[cell]
+  cards[other].cells[cell] = film
+}
+
 pub fn shuffled_indexes(count: Size, edit rng: random.Rng) -> List<Int> {
   claim is_permutation(result, range_list(0, count))
 
