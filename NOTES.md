@@ -10,6 +10,14 @@
 - **How small is "small", and how many are "a few"?** A picture has 2 to 32 cells a side, since
   hand-cut cards can't line up cells under 2 mm. The answer has 3 to 6 cards: black needs three, and
   each one more can make the check nine times longer. Up to 20 decoys use the rest of the alphabet.
+- **May counting each ink find the answer's cards?** We say yes. In about half of the default puzzles,
+  only they add up to the target's cyan, magenta and yellow, though their poses are still to be found.
+  A decoy could always move an ink and never change it, but would then always get two cells wrong.
+- **Should a cut card say which puzzle it's from?** It has only its letter, so two sets can get mixed
+  up. And a sheet calls every mosaic "own mosaic", so two with one seed and options have one stamp. A
+  short code on each card and sheet would tell them apart.
+- **Should a failed save keep the earlier puzzle?** It doesn't: the old sheets go first, so a full disk
+  can leave neither puzzle whole. Keeping them would take room for both, and temporary files.
 
 ## Rules that must always hold
 1. The answer's cards, laid as the key says, make the target in every cell under the printed table.
@@ -23,7 +31,7 @@
 
 ## Other rules
 - The answer's cards have the same number of inked cells, give or take one, and a decoy has as many
-  as the card that it imitates, so counting doesn't give a decoy away.
+  as the card that it imitates, so counting a card's inked cells doesn't give a decoy away.
 - A decoy's wrong ink goes beside a cell that needs that ink, while the card that it imitates has
   such a decoy left.
 - No two decoys look alike in any pose, and the answer's cards take turns at being imitated. A card

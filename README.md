@@ -30,8 +30,11 @@ For a picture of your own, write a square of 2 to 32 rows in the letters `c`yan,
     tmp/panes tmp/hut --mosaic tmp/hut.txt --layers 3
 
 It exits with 1 if it can't make that puzzle from the picture, 2 for a wrong option or mosaic, and 3
-if it can't save the sheets. They replace an earlier puzzle's, but if a file of your own has the name of
-a sheet, it saves nothing.
+if it can't save the sheets. If it saves them but can't print its summary, it exits with 101, or 141
+for a closed pipe.
+
+The sheets replace those of an earlier puzzle. If a file of your own in the folder has a sheet's name,
+nothing is saved.
 
 ## How sure it is
 
