@@ -1,23 +1,12 @@
 # Notes
 
 ## Open questions about the spec
-- **Does one ink on top of itself get darker?** The table says no: cyan on cyan is cyan. Real film
-  does darken a little, so the answer never puts an ink on top of itself, and works either way.
-- **Does the answer with a decoy added count as another selection?** We say yes: selections of every
-  size count. So each decoy shows a wrong ink however it lies.
-- **May the right cards match in more than one way?** We say yes, since the spec only asks for one
-  selection, and a symmetric picture can always be built in mirror image. The key shows one way.
-- **How small is "small", and how many are "a few"?** A picture has 2 to 32 cells a side, since
-  hand-cut cards can't line up cells under 2 mm. The answer has 3 to 6 cards: black needs three, and
-  each one more can make the check nine times longer. Up to 20 decoys use the rest of the alphabet.
-- **May counting each ink find the answer's cards?** We say yes. In about half of the default puzzles,
-  only they add up to the target's cyan, magenta and yellow, though their poses are still to be found.
-  A decoy could always move an ink and never change it, but would then always get two cells wrong.
-- **Should a cut card say which puzzle it's from?** It has only its letter, so two sets can get mixed
-  up. And a sheet calls every mosaic "own mosaic", so two with one seed and options have one stamp. A
-  short code on each card and sheet would tell them apart.
-- **Should a failed save keep the earlier puzzle?** It doesn't: the old sheets go first, so a full disk
-  can leave neither puzzle whole. Keeping them would take room for both, and temporary files.
+- **May an unreadable file stop a run that doesn't need its name?** We say yes, if a class's sheet
+  could have that name, as with key-3.svg. It may be an earlier sheet or a file of your own, so only
+  refusing the run (exit 3, nothing changed) is sure to keep rules 7 and 10.
+- **Is a sheet that you renamed a file of your own?** Not if its new name is one that a run can save.
+  A key.svg that you renamed to key-3.svg is removed as an earlier class's sheet. As key-table-3.svg
+  it's left alone.
 
 ## Rules that must always hold
 1. The answer's cards, laid as the key says, make the target in every cell under the printed table.
@@ -28,8 +17,19 @@
    or two cells wrong.
 6. The sheets that I print show the puzzle that was checked, and never a mix of two puzzles.
 7. A file of my own is never removed or replaced, even if it has a sheet's name.
+8. No two sets share a card, in any pose, and no answer's letters come round again while another
+   choice has been used less.
+9. The printed cards with a set's number make that set's target by just one selection, the one that
+   its key and answers.svg give. Rules 1 to 5 hold for each set.
+10. A folder never holds the sheets of two different runs.
 
 ## Other rules
+- An ink on top of itself is no darker in the table. Real film does darken a little, so the answer
+  never puts an ink on itself.
+- Selections of every size count, so each decoy shows a wrong ink however it lies.
+- The answer's cards may match in more than one way, as for a symmetric picture. The key shows one.
+- Counting each ink may find the answer's cards, though not their poses.
+- Only a class's cards have a number. A single puzzle's have just a letter.
 - The answer's cards have the same number of inked cells, give or take one, and a decoy has as many
   as the card that it imitates, so counting a card's inked cells doesn't give a decoy away.
 - A decoy's wrong ink goes beside a cell that needs that ink, while the card that it imitates has
@@ -40,7 +40,16 @@
 - A picture with fewer inks in all its cells than there are layers is refused.
 - The search for decoys gives up after 200 splits of the picture, so for a tiny picture another seed
   may succeed. A very dark picture's decoys may all imitate one card, and an all-black one has none.
-- Saving first removes cards-1.svg to cards-5.svg, target.svg and key.svg from the folder, and leaves
-  other files alone. If one of those names holds anything but a sheet, the run is refused. A sheet is
-  known by its opening tag. A run that's refused changes nothing.
+- The search for a set that shares no card with an earlier one gives up after the same 200 splits.
+  Cards with different numbers of cells never count as alike, since their printed grids differ.
+- Set 1 is the puzzle that a run without `--sets` makes from the same picture, options and seed.
+- Without `--sets`, a repeated `--picture` or `--mosaic` means its last value.
+- A sheet calls every mosaic "own mosaic". A class's summary, and its message about a mistake in a
+  mosaic, give the path.
+- Saving first removes every sheet named cards-1.svg to cards-70.svg, target.svg, key.svg,
+  target-1.svg to target-16.svg, key-1.svg to key-16.svg or answers.svg. A sheet is known by its
+  opening tag. A failed save doesn't keep the earlier sheets, so it can leave neither run's whole.
+- Anything but a sheet, even a link or a folder, refuses a run if it's named cards-1.svg to
+  cards-5.svg, target.svg or key.svg, or if the run needs its name. Otherwise it's left alone. A run
+  that's refused changes nothing.
 - A mosaic's letters may be in either case, and its spaces and blank lines are ignored.
