@@ -1,5 +1,6 @@
 // Makes a puzzle from a picture: splits it, adds decoys, scrambles the cards and has them checked.
 import random
+import ./copying { printed_faces, shares_no_card }
 import ./decoy { Decoy, decoys, make_room }
 import ./grid { Card, Picture, Pose, turned_away }
 import ./kit { Kit, NearMiss, a_near_copy_almost_fits, covers_the_decoys }
@@ -15,6 +16,7 @@ pub data Recipe { layers: LayerCount, decoys: DecoyCount, seed: Int }
 pub table MakeError | message: Str {
   too_little_ink    | "the picture has too few colored cells to put ink on every layer"
   too_few_decoys    | "found too few decoys. Ask for fewer, or use a larger picture with less black"
+  too_alike         | "found no cards that differ from the earlier sets'. Ask for fewer sets, or use another picture"
 }
 
 // A small or dark picture has few decoys, and another split of it may have more.
@@ -23,7 +25,8 @@ const splits_to_try = 200
 // The first splits are left to chance. The rest make room for decoys, which favors one card.
 const plain_splits = 100
 
-pub fn make(target: Picture, recipe: Recipe) -> Kit {
+// In a class, `earlier` has the sets before this one, which it mustn't copy.
+pub fn make(target: Picture, recipe: Recipe, earlier: [Kit] = []) -> Kit {
   claim if succeeds { result.puzzle.deck.target == target }
   claim if succeeds {
     result.puzzle.deck.cards.size == recipe.layers + recipe.decoys
@@ -31,23 +34,33 @@ pub fn make(target: Picture, recipe: Recipe) -> Kit {
       and result.near_misses.size == recipe.decoys
   }
 
-  // With enough ink, only a lack of decoys can refuse a picture.
+  claim if succeeds {
+    every kit in earlier { shares_no_card(kit.puzzle.deck, result.puzzle.deck) }
+  }
+
+  // With enough ink, only a lack of decoys or an earlier set can refuse a picture.
   claim (fails MakeError.too_little_ink) == (ink_count(target) < recipe.layers)
   claim if fails MakeError.too_few_decoys { recipe.decoys > 0 }
+  claim if fails MakeError.too_alike { not earlier.is_empty() }
 
   if ink_count(target) < recipe.layers { fail MakeError.too_little_ink }
-  var rng = random.new(recipe.seed)
+  taken = printed_faces(earlier)
+  var rng = random.stream(recipe.seed, earlier.size), found_a_copy = false
   for tried in 0..splits_to_try {
-    invariant tried == 0 or recipe.decoys > 0
+    invariant if found_a_copy { not earlier.is_empty() } else { tried == 0 or recipe.decoys > 0 }
 
     var layers = split(target, recipe.layers, edit rng)
     if tried >= plain_splits { make_room(target, edit layers, edit rng) }
-    if decoys(target, layers, recipe.decoys, edit rng) is some(found) {
-      return deal(target, layers, found, edit rng)
+    fakes = decoys(target, layers, recipe.decoys, edit rng) else continue
+    if layers.any(layer => taken.has(layer)) or fakes.any(fake => taken.has(fake.card)) {
+      found_a_copy = true
+      continue
     }
+
+    return deal(target, layers, fakes, edit rng)
   }
 
-  fail MakeError.too_few_decoys
+  fail if found_a_copy { MakeError.too_alike } else { MakeError.too_few_decoys }
 }
 
 // Shuffles the layers among the decoys, and prints each card turned away from how it has to lie.

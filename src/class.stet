@@ -1,0 +1,39 @@
+// A puzzle for each table of a class. Only this module can make a Class, so none is printed whose
+// sets aren't proved to differ.
+import ./copying { shares_no_card }
+import ./grid { Picture }
+import ./kit { Kit }
+import ./maker { MakeError, Recipe }
+
+pub const max_sets = 16
+
+pub type SetCount = Int where 2 <= it <= max_sets, "must be from 2 to 16"
+
+pub type Class { pub readonly sets: List<Kit> }
+  claim every index, kit in @sets {
+    every earlier in @sets[..index] { shares_no_card(earlier.puzzle.deck, kit.puzzle.deck) }
+  }
+
+// Sets are numbered from 1.
+pub data FailedSet { number: Int, reason: MakeError }
+
+FailedSet is Shown {
+  fn text(self) -> Text { "set {@number}: {@reason.message}" }
+}
+
+// Makes a set for each target. A set depends only on those before it, so that one can be added for
+// a late table.
+pub fn Class.new(targets: [Picture], recipe: Recipe) -> Class {
+  claim if succeeds { result.sets.map(kit => kit.puzzle.deck.target) == targets }
+
+  var sets = List<Kit>()
+  for index, target in targets {
+    kit = maker.make(target, recipe, sets) catch reason {
+      fail FailedSet { number: index + 1, reason }
+    }
+
+    sets.push(kit)
+  }
+
+  Class { sets }
+}
