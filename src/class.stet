@@ -1,6 +1,6 @@
 // A puzzle for each table of a class. Only this module can make a Class, so none is printed whose
 // sets aren't proved to differ.
-import ./copying { shares_no_card }
+import ./copying { is_least_used, shares_no_card }
 import ./grid { Picture }
 import ./kit { Kit }
 import ./maker { MakeError, Recipe }
@@ -12,6 +12,9 @@ pub type SetCount = Int where 2 <= it <= max_sets, "must be from 2 to 16"
 pub type Class { pub readonly sets: List<Kit> }
   claim every index, kit in @sets {
     every earlier in @sets[..index] { shares_no_card(earlier.puzzle.deck, kit.puzzle.deck) }
+  }
+  claim every index, kit in @sets {
+    is_least_used(kit.puzzle.choice(), @sets[..index].map(earlier => earlier.puzzle.choice()))
   }
 
 // Sets are numbered from 1.

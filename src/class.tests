@@ -12,6 +12,15 @@ fn expect_no_shared_card(class: Class) {
   }
 }
 
+// Within a round, which has a set for each possible choice, no two answers have the same letters.
+fn expect_answers_in_rounds(class: Class, recipe: Recipe) {
+  var round_size = 1
+  for step in 1..=recipe.layers { round_size = round_size * (recipe.decoys + step) / step }
+  for round in class.sets.chunks(round_size) {
+    expect Set.of(round.map(kit => kit.puzzle.answer.map(pose => pose is none))).size == round.size
+  }
+}
+
 test "any picture of the gallery makes any class" (
   subject: Subject,
   count: SetCount,
@@ -21,6 +30,13 @@ test "any picture of the gallery makes any class" (
   class = Class(List.filled(count, subject.picture()), recipe)
   expect class.sets.size == count
   expect_no_shared_card(class)
+  expect_answers_in_rounds(class, recipe)
+}
+
+test "with few choices of letters, each is used once before any comes round again" {
+  set_time_limit(120s)
+  recipe = Recipe { layers: each(3..=6), decoys: each(0..=3), seed: each(0..3) }
+  expect_answers_in_rounds(Class(List.filled(16, Subject.duck.picture()), recipe), recipe)
 }
 
 // These have so few cards that sets left to chance would share some.

@@ -1,10 +1,10 @@
 // Makes a puzzle from a picture: splits it, adds decoys, scrambles the cards and has them checked.
 import random
-import ./copying { printed_faces, shares_no_card }
+import ./copying { is_due, is_least_used, printed_faces, shares_no_card }
 import ./decoy { Decoy, decoys, make_room }
 import ./grid { Card, Picture, Pose, turned_away }
 import ./kit { Kit, NearMiss, a_near_copy_almost_fits, covers_the_decoys }
-import ./puzzle { Puzzle }
+import ./puzzle { Choice, Puzzle }
 import ./solver { Deck, Plan }
 import ./split { LayerCount, ink_count, shuffled_indexes, split }
 
@@ -38,6 +38,10 @@ pub fn make(target: Picture, recipe: Recipe, earlier: [Kit] = []) -> Kit {
     every kit in earlier { shares_no_card(kit.puzzle.deck, result.puzzle.deck) }
   }
 
+  claim if succeeds {
+    is_least_used(result.puzzle.choice(), earlier.map(kit => kit.puzzle.choice()))
+  }
+
   // With enough ink, only a lack of decoys or an earlier set can refuse a picture.
   claim (fails MakeError.too_little_ink) == (ink_count(target) < recipe.layers)
   claim if fails MakeError.too_few_decoys { recipe.decoys > 0 }
@@ -57,25 +61,32 @@ pub fn make(target: Picture, recipe: Recipe, earlier: [Kit] = []) -> Kit {
       continue
     }
 
-    return deal(target, layers, fakes, edit rng)
+    return deal(target, layers, fakes, earlier.map(kit => kit.puzzle.choice()), edit rng)
   }
 
   fail if found_a_copy { MakeError.too_alike } else { MakeError.too_few_decoys }
 }
 
 // Shuffles the layers among the decoys, and prints each card turned away from how it has to lie.
-fn deal(target: Picture, layers: [Card], fakes: [Decoy], edit rng: random.Rng) -> Kit {
+fn deal(
+  target: Picture,
+  layers: [Card],
+  fakes: [Decoy],
+  used: [Choice],
+  edit rng: random.Rng,
+) -> Kit {
   proved require every fake in fakes { fake.imitates(target, layers) }
   claim result.puzzle.deck.target == target
   claim result.puzzle.deck.cards.size == layers.size + fakes.size
   claim result.puzzle.answer.count(choice => choice is not none) == layers.size
   claim result.near_misses.size == fakes.size
+  claim is_least_used(result.puzzle.choice(), used)
 
   laid = layers.list() + fakes.map(fake => fake.card)
   var poses = answer_poses(layers.size, edit rng)
   for _ in fakes { poses.push(Pose.all[rng.below(Pose.all.size)]) }
 
-  order = shuffled_indexes(laid.size, edit rng)
+  order = dealing_order(laid.size, layers.size, used, edit rng)
   proof each_is_dealt_once(order, layers.size, fakes.size)
   cards = order.map(from => turned_away(laid[from], poses[from]))
   answer: Plan = order.map(from => if from < layers.size { some(poses[from]) } else { none })
@@ -93,6 +104,17 @@ fn deal(target: Picture, layers: [Card], fakes: [Decoy], edit rng: random.Rng) -
   }
 
   Kit(puzzle, near_misses)
+}
+
+// Shuffles the cards until the first `layers` of them land on a choice of letters that's due.
+fn dealing_order(cards: Size, layers: Size, used: [Choice], edit rng: random.Rng) -> List<Int> {
+  claim is_permutation(result, range_list(0, cards))
+  claim is_least_used(result.map(from => from < layers), used)
+
+  loop {
+    order = shuffled_indexes(cards, edit rng)
+    if is_due(order.map(from => from < layers), used) { return order }
+  }
 }
 
 // Returns different poses, of which only some are flipped, so the answer needs both turns and

@@ -11,6 +11,11 @@ pub type Puzzle { pub readonly deck: Deck, pub readonly answer: Plan }
     if solves(@deck, plan) { same_selection(plan, @answer) }
   }
 
+// For each card's letter, whether it's in the answer.
+pub type Choice = List<Bool>
+
+pub fn Puzzle.choice(self) -> Choice { @answer.map(pose => pose is not none) }
+
 spec fn same_selection(plan: [Pose?], other: [Pose?]) -> Bool {
   plan.size == other.size
     and every card in 0..plan.size { (plan[card] is none) == (other[card] is none) }
