@@ -9,20 +9,23 @@ const per_sheet = 6
 // Enough for a card of each letter.
 pub const max_sheets = 5
 
-pub fn card_sheets(puzzle: Puzzle, stamp: Str) -> List<Text> {
-  groups = puzzle.deck.cards.chunks(per_sheet).list()
+pub fn card_tiles(puzzle: Puzzle, set: Int? = none) -> List<Html> {
+  cards = puzzle.deck.cards
+  List.filled_by(cards.size, card => draw.card_tile(cards[card], draw.label(set, card), :upright))
+}
+
+pub fn card_sheets(tiles: [Html], stamp: Str) -> List<Text> {
+  groups = tiles.chunks(per_sheet).list()
   var sheets = List<Text>()
-  for sheet, cards in groups {
-    var tiles = List<Html>()
-    for slot, card in cards {
+  for sheet, group in groups {
+    var placed = List<Html>()
+    for slot, tile in group {
       x = 14 + (slot % columns) * (tile_size + 6)
       y = 11 + (slot / columns) * (tile_size + 2)
-      tiles.push(
-        draw.place(x, y, tile_size, draw.card_tile(card, sheet * per_sheet + slot, :upright))
-      )
+      placed.push(draw.place(x, y, tile_size, tile))
     }
 
-    sheets.push(draw.page("Cards, sheet {sheet + 1} of {groups.size}", stamp, tiles))
+    sheets.push(draw.page("Cards, sheet {sheet + 1} of {groups.size}", stamp, placed))
   }
 
   sheets

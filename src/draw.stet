@@ -25,10 +25,16 @@ pub table paint(color: Color) -> Str {
   :black   => "#231f20"
 }
 
-pub fn letter(card: Int) -> Char {
+// A card's letter, after the number of its set if it's one of a class's.
+pub fn label(set: Int?, card: Int) -> Text {
   require 0 <= card < 26
 
-  Char(u8('A') + u8(card))
+  letter = Char(u8('A') + u8(card))
+  if set is some(number) { "{number}{letter}" } else { "{letter}" }
+}
+
+pub fn set_title(set: Int?, title: Str) -> Text {
+  if set is some(number) { "Set {number}: {title}" } else { title }
 }
 
 // Returns a whole SVG file. `stamp` names the puzzle, so that stray sheets can be told apart.
@@ -58,8 +64,8 @@ pub fn text(x: Int, y: Int, words: Str) -> Html {
 }
 
 // Small text, centered on x.
-pub fn caption(x: Int, y: Int, words: Str) -> Html {
-  "<text x='{x}' y='{y}' font-size='3.2' text-anchor='middle'>{words}</text>\n"
+pub fn caption(x: Int, y: Int, words: Str, font_size: F64 = 3.2) -> Html {
+  "<text x='{x}' y='{y}' font-size='{font_size}' text-anchor='middle'>{words}</text>\n"
 }
 
 // Draws a tile at (x, y), scaled to `size`.
@@ -72,14 +78,14 @@ pub fn place(x: Int, y: Int, size: Int, tile: Html) -> Html {
 }
 
 // The label sits off center, so that it shows how the card is turned and whether it's flipped.
-pub fn card_tile(card: Card, index: Int, pose: Pose) -> Html {
+pub fn card_tile(card: Card, name: Str, pose: Pose) -> Html {
   colors = Picture { side: card.side, cells: card.cells.map(film => mix(:white, film)) }
   middle = tile_size / 2
   flip = if pose.is_flipped { "translate({tile_size} 0) scale(-1 1)" } else { "" }
   """
     <g transform="rotate({90 * pose.quarter_turns} {middle} {middle}) {flip}">
     {picture_tile(colors)}<path d="M{margin} 1.4v3.4h6z"/>
-    <text x="{margin + 7}" y="4.8" font-size="4.4" font-weight="bold">Card {letter(index)}</text>
+    <text x="{margin + 7}" y="4.8" font-size="4.4" font-weight="bold">Card {name}</text>
     </g>
 
     """

@@ -1,6 +1,6 @@
 // The teacher's sheet: the picture building up one card at a time, and where each decoy goes wrong.
 import markup
-import ./draw { caption, heading, letter, page_width, text }
+import ./draw { caption, heading, label, page_width, text }
 import ./grid { Pose, differing_cells }
 import ./kit { Kit }
 import ./puzzle { Puzzle }
@@ -27,7 +27,7 @@ fn Columns.new(count: Int) -> Columns { Columns { count, size: page_width / max(
 fn Columns.left(self, index: Int) -> Int { 2 + (index % @count) * (@size + gap) }
 fn Columns.middle(self, index: Int) -> Int { @left(index) + @size / 2 }
 
-pub fn key_sheet(kit: Kit, stamp: Str) -> Text {
+pub fn key_sheet(kit: Kit, stamp: Str, set: Int? = none) -> Text {
   var parts = List<Html>()
   parts.push(
     text(
@@ -43,26 +43,28 @@ pub fn key_sheet(kit: Kit, stamp: Str) -> Text {
       "A right turn is a quarter turn clockwise. Any order of the cards gives the same picture.",
     )
   )
-  bottom = add_steps(edit parts, kit.puzzle, 30)
-  if not kit.near_misses.is_empty() { add_near_misses(edit parts, kit, bottom + 11) }
-  draw.page("Answer key", stamp, parts)
+  bottom = add_steps(edit parts, kit.puzzle, set, 30)
+  if not kit.near_misses.is_empty() { add_near_misses(edit parts, kit, set, bottom + 11) }
+  draw.page(draw.set_title(set, "Answer key"), stamp, parts)
 }
 
 // Draws a column for each card of the answer, and returns where they end.
-fn add_steps(edit parts: List<Html>, puzzle: Puzzle, top: Int) -> Int {
+fn add_steps(edit parts: List<Html>, puzzle: Puzzle, set: Int?, top: Int) -> Int {
   columns = Columns(puzzle.answer.count(choice => choice is not none))
   card_top = top + 7
   picture_top = card_top + columns.size + 7
+  half_heading = if set is none { 10 } else { 13 }
   var step = 0
   for card, choice in puzzle.answer {
     pose = choice else continue
     x = columns.left(step)
     middle = columns.middle(step)
     so_far = puzzle.deck.stack(puzzle.answer[..card + 1])
-    parts.push(heading(middle - 10, top, "{step + 1}. Card {letter(card)}"))
+    name = label(set, card)
+    parts.push(heading(middle - half_heading, top, "{step + 1}. Card {name}"))
     parts.push(caption(middle, top + 5, instruction(pose)))
     parts.push(
-      draw.place(x, card_top, columns.size, draw.card_tile(puzzle.deck.cards[card], card, pose))
+      draw.place(x, card_top, columns.size, draw.card_tile(puzzle.deck.cards[card], name, pose))
     )
     step += 1
     parts.push(
@@ -74,7 +76,7 @@ fn add_steps(edit parts: List<Html>, puzzle: Puzzle, top: Int) -> Int {
   picture_top + columns.size
 }
 
-fn add_near_misses(edit parts: List<Html>, kit: Kit, top: Int) {
+fn add_near_misses(edit parts: List<Html>, kit: Kit, set: Int?, top: Int) {
   parts.push(heading(2, top, "Decoys"))
   parts.push(
     text(
@@ -86,6 +88,9 @@ fn add_near_misses(edit parts: List<Html>, kit: Kit, top: Int) {
 
   // Three rows of seven hold the most decoys that there can be.
   columns = Columns(min(kit.near_misses.size, 7))
+
+  // At the usual size, "16W in place of 16M" is 29 mm wide.
+  font_size = if set is not none and columns.size < 29 { 2.6 } else { 3.2 }
   for index, miss in kit.near_misses {
     y = top + 7 + (index / columns.count) * (columns.size + 10)
     picture = miss.picture(kit.puzzle)
@@ -95,7 +100,8 @@ fn add_near_misses(edit parts: List<Html>, kit: Kit, top: Int) {
       caption(
         columns.middle(index),
         y - 1,
-        "{letter(miss.decoy)} in place of {letter(miss.replaces)}",
+        "{label(set, miss.decoy)} in place of {label(set, miss.replaces)}",
+        font_size,
       )
     )
     parts.push(caption(columns.middle(index), y + 3, instruction(miss.pose)))

@@ -1,5 +1,6 @@
 import ./gallery { Subject }
 import ./maker { Recipe }
+import ./viewer
 
 fn number(tag: Str, name: Str) -> Int {
   rest = tag.cut_text(" {name}=\"").1 else panic("no such attribute")
@@ -8,11 +9,22 @@ fn number(tag: Str, name: Str) -> Int {
 
 test "every tile is on the page, for any number of cards" {
   recipe = Recipe { layers: each(3..=6), decoys: each(0..=20), seed: 1 }
-  sheet = key_sheet(maker.make(Subject.boat.picture(), recipe), "")
+  sheet = key_sheet(maker.make(Subject.boat.picture(), recipe), "", each(none, some(16)))
   tiles = sheet.lines().filter(line => line.contains("viewBox=\"0 0 78 78\""))
   expect tiles.size == 2 * recipe.layers + recipe.decoys
   for tile in tiles {
     expect number(tile, "x") + number(tile, "width") < 190
     expect number(tile, "y") + number(tile, "height") < 250
   }
+}
+
+test "a set's key has its number in the heading, and wherever it names a card" {
+  kit = maker.make(Subject.boat.picture(), Recipe { layers: 4, decoys: 2, seed: 1 })
+  plain = viewer.view(key_sheet(kit, "")).marks.map(mark => mark.words)
+  numbered = viewer.view(key_sheet(kit, "", set: 12)).marks.map(mark => mark.words)
+  expect numbered[0] == "Set 12: Answer key"
+  expect numbered[1..] == plain[1..].map(line => match line.cut_text(" in place of ") {
+    (decoy, some(replaced)) => "12{decoy} in place of 12{replaced}"
+    else => line.replace("Card ", "Card 12")
+  })
 }

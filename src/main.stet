@@ -2,7 +2,7 @@
 import cli
 import io
 import system
-import ./card_sheets { card_sheets, max_sheets }
+import ./card_sheets { card_sheets, card_tiles, max_sheets }
 import ./draw
 import ./gallery { Subject }
 import ./grid { Picture }
@@ -46,7 +46,10 @@ fn card_sheet_name(index: Int) -> Text { "cards-{index + 1}.svg" }
 // Returns each file's name and contents.
 fn sheets(kit: Kit, stamp: Str) -> List<(Text, Text)> {
   var files = List<(Text, Text)>()
-  for index, sheet in card_sheets(kit.puzzle, stamp) { files.push((card_sheet_name(index), sheet)) }
+  for index, sheet in card_sheets(card_tiles(kit.puzzle), stamp) {
+    files.push((card_sheet_name(index), sheet))
+  }
+
   files.push((target_name, target_sheet(kit.puzzle, stamp)))
   files.push((key_name, key_sheet(kit, stamp)))
   files

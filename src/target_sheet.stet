@@ -5,11 +5,12 @@ import ./draw { caption, heading, paint, text, tile_size }
 import ./grid { Picture }
 import ./puzzle { Puzzle }
 
-pub fn target_sheet(puzzle: Puzzle, stamp: Str) -> Text {
+pub fn target_sheet(puzzle: Puzzle, stamp: Str, set: Int? = none) -> Text {
   target = puzzle.deck.target
   blank = Picture { side: target.side, cells: target.cells.map(_ => Color.white) }
   layers = puzzle.answer.count(choice => choice is not none)
-  draw.page("Stack the Colored Panes", stamp, [
+  own_cards = set.map(number => "Use only the cards with the number {number}. ") else ""
+  draw.page(draw.set_title(set, "Stack the Colored Panes"), stamp, [
     text(
       2,
       18,
@@ -20,7 +21,7 @@ pub fn target_sheet(puzzle: Puzzle, stamp: Str) -> Text {
       24,
       "You may turn a card, and flip it over. Keep the edges lined up. The order doesn't matter.",
     ),
-    text(2, 30, "Only one choice of cards works."),
+    text(2, 30, "{own_cards}Only one choice of cards works."),
     heading(14, 43, "Target"),
     draw.place(14, 46, tile_size, draw.picture_tile(target)),
     heading(98, 43, "Stack your cards here"),

@@ -16,6 +16,13 @@ test "the printed table names each mix, row by row" {
     ].join(" ")
 }
 
+test "a set's target has its number in the heading, and says which cards to use" {
+  kit = maker.make(Subject.boat.picture(), Recipe { layers: 3, decoys: 0, seed: 1 })
+  lines = viewer.view(target_sheet(kit.puzzle, "", set: 12)).marks.map(mark => mark.words)
+  expect lines[0] == "Set 12: Stack the Colored Panes"
+  expect lines.has("Use only the cards with the number 12. Only one choice of cards works.")
+}
+
 fn printed_page() -> Page {
   kit = maker.make(Subject.boat.picture(), Recipe { layers: 3, decoys: 0, seed: 1 })
   viewer.view(target_sheet(kit.puzzle, ""))
