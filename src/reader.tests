@@ -55,6 +55,13 @@ fn read_tile(page: Page, outline: Mark) -> Tile {
   tile
 }
 
+// Returns the lines of text that start just to the right of a tile, from the top down.
+pub fn words_beside(page: Page, tile: Tile) -> List<Text> {
+  beside = Area { ..tile.edge, left: tile.edge.right, right: tile.edge.right + 10.0 }
+  lines = page.marks.filter(mark => mark.shape == :text and beside.surrounds(mark.area))
+  lines.sorted_by(mark => mark.area.top).map(mark => mark.words)
+}
+
 fn is_grid_line(mark: Mark) -> Bool { mark.shape == :line and mark.is_stroked }
 
 fn blank(side: Int) -> Rows { List.filled(side, List.filled(side, u8(0))) }
