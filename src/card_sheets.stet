@@ -6,8 +6,8 @@ import ./puzzle { Puzzle }
 const columns = 2
 const per_sheet = 6
 
-// Enough for a card of each letter.
-pub const max_sheets = 5
+// Enough for a card of each letter in so many puzzles.
+pub fn max_sheets(puzzles: Int) -> Int { (26 * puzzles).ceil_div(per_sheet) }
 
 pub fn card_tiles(puzzle: Puzzle, set: Int? = none) -> List<Html> {
   cards = puzzle.deck.cards

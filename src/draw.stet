@@ -52,8 +52,10 @@ pub fn page(title: Str, stamp: Str, parts: [Html]) -> Text {
   svg.xml()
 }
 
-// Whether a file begins as every page does, up to its title.
-pub fn is_page(file: [u8]) -> Bool { file.starts_with(page("", "", []).cut_text("<title>").0) }
+// How every page begins, up to its title.
+pub fn page_opening() -> Text { page("", "", []).cut_text("<title>").0 }
+
+pub fn is_page(file: [u8]) -> Bool { file.starts_with(page_opening()) }
 
 pub fn heading(x: Int, y: Int, words: Str) -> Html {
   "<text x='{x}' y='{y}' font-size='4.6' font-weight='bold'>{words}</text>\n"

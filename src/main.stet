@@ -3,6 +3,7 @@ import cli
 import io
 import system
 import ./card_sheets { card_sheets, card_tiles, max_sheets }
+import ./class { max_sets }
 import ./draw
 import ./gallery { Subject }
 import ./grid { Picture }
@@ -40,8 +41,24 @@ fn choose_target(options: Options, seed: Int) -> (Picture, Text) {
 
 const target_name = "target.svg"
 const key_name = "key.svg"
+const answers_name = "answers.svg"
 
 fn card_sheet_name(index: Int) -> Text { "cards-{index + 1}.svg" }
+fn set_target_name(index: Int) -> Text { "target-{index + 1}.svg" }
+fn set_key_name(index: Int) -> Text { "key-{index + 1}.svg" }
+
+// Every name that a single puzzle can have.
+fn puzzle_names() -> List<Text> {
+  List.filled_by(max_sheets(1), card_sheet_name) + [target_name, key_name]
+}
+
+// Every name that a class can have.
+fn class_names() -> List<Text> {
+  List.filled_by(max_sheets(max_sets), card_sheet_name)
+    + List.filled_by(max_sets, set_target_name)
+    + List.filled_by(max_sets, set_key_name)
+    + [answers_name]
+}
 
 // Returns each file's name and contents.
 fn sheets(kit: Kit, stamp: Str) -> List<(Text, Text)> {
@@ -70,13 +87,22 @@ fn check_replaceable(folder: io.Folder, names: [Text]) {
   }
 }
 
-// An earlier puzzle's sheets all go first, so that not even a failure leaves a mix of two puzzles.
+// A file that can't be read may be a sheet, so that's a failure and not a no.
+fn holds_sheet(folder: io.Folder, name: Str) -> Bool {
+  if folder.stat(name)?.kind != :file { return false }
+  folder.open(name).read_exact(0, draw.page_opening().size) is some(start) and draw.is_page(start)
+}
+
+// An earlier run's sheets all go first, so that not even a failure leaves a mix of two runs.
 fn replace_sheets(path: Path, files: [(Text, Text)]) {
   claim before io.Folder.remove(_, name) {
     any check_replaceable(_, checked) returned _ { checked.has(name) }
   }
 
-  claim before io.Folder.save { check_replaceable returned _ }
+  claim before io.Folder.save(_, name) {
+    any check_replaceable(_, checked) returned _ { checked.has(name) }
+  }
+
   claim never uses files except [
     files.read,
     io.Folder.open_or_create,
@@ -87,7 +113,11 @@ fn replace_sheets(path: Path, files: [(Text, Text)]) {
 
   folder = io.Folder.open_or_create(path)
   _lock = folder.lock()
-  names = List.filled_by(max_sheets, card_sheet_name) + [target_name, key_name]
+
+  // Someone's own file blocks the run under these names. Under a class's others, it's left alone.
+  reserved = puzzle_names() + files.map(file => file.0).filter(name => not puzzle_names().has(name))
+  names =
+    reserved + class_names().filter(name => not reserved.has(name) and holds_sheet(folder, name))
   check_replaceable(folder, names)
   for name in names { folder.remove(name) }
   for (name, svg) in files { folder.save(name, svg) }

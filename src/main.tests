@@ -102,6 +102,45 @@ test "a sheet that an earlier version saved is replaced" with scenarios {
   })
 }
 
+const class_only_names = [
+  "cards-6", "cards-70", "target-1", "target-16", "key-1", "key-16", "answers",
+]
+
+test "a single puzzle removes a class's sheets, but not a copy under a name that no run saves"
+    with scenarios {
+  copies = ["cards-71", "cards-07", "target-0", "key-17", "key-table-3", "answers-1"]
+  with_tool(() => {
+    expect run_command("out --seed 1").exit_code == 0
+    sheet = read_file("out/key.svg") else panic("no key")
+    for name in class_only_names.list() + copies.list() { write_file("out/{name}.svg", sheet) }
+    expect run_command("out --seed 2").exit_code == 0
+    for name in class_only_names { expect read_file("out/{name}.svg") is none }
+    for name in copies { expect read_file("out/{name}.svg") == sheet }
+  })
+}
+
+test "a single puzzle leaves a file or a folder of my own that has a class's name" with scenarios {
+  path = "out/{each(class_only_names)}.svg{each("", "/inside.txt")}"
+  contents = each("", "my own drawing\n".repeat(50))
+  with_tool(() => {
+    write_file(path, contents)
+    expect run_command("out --seed 1").exit_code == 0
+    expect read_file(path) == contents
+  })
+}
+
+test "a file that can't be read, and may be a class's sheet, blocks the run" with scenarios {
+  with_tool(() => {
+    expect run_command("out --seed 1").exit_code == 0
+    before = saved_sheets()
+    write_file("out/key-3.svg", before[0])
+    main_host().edit_disk(disk => { disk.denied = ["out/key-3.svg"] })
+    run = run_command("out --seed 2")
+    expect run.exit_code == 3 and run.stderr.contains("key-3.svg")
+    expect saved_sheets() == before
+  })
+}
+
 test "the folder may be spelled in any way" with scenarios {
   folder = each("out/", "out/.", "./out/./", "out//", "out/../out")
   with_tool(() => {
