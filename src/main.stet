@@ -1,42 +1,83 @@
-// The command line: chooses the picture, makes a puzzle of it, and saves the sheets.
+// The command line: chooses the pictures, makes a puzzle or a class of them, and saves the sheets.
 import cli
 import io
+import markup
 import system
+import ./answers_sheet { answers_sheet }
 import ./card_sheets { card_sheets, card_tiles, max_sheets }
-import ./class { max_sets }
+import ./class { Class, SetCount, max_sets }
 import ./draw
 import ./gallery { Subject }
 import ./grid { Picture }
 import ./key_sheet { key_sheet }
-import ./kit { Kit }
 import ./maker { DecoyCount, Recipe }
-import ./mosaic
+import ./mosaic { MosaicError }
 import ./split { LayerCount }
 import ./target_sheet { target_sheet }
 
 // Makes a puzzle of transparent cards that mix into a picture, and saves it in FOLDER as SVG
-// sheets.
+// sheets. With --sets, repeat --picture or --mosaic for the sets to take in turn.
 data Options {
-  folder: cli.File,  // where to save the sheets. They replace those of an earlier puzzle
-  picture: Subject?,  // a picture from the gallery. By default the seed chooses one
-  mosaic: cli.File?,  // your own picture: a square of the letters c m y r g b k, and . for white
+  folder: cli.File,  // where to save the sheets. They replace those of an earlier puzzle or class
+  pictures: List<Subject>,  // a picture from the gallery. By default the seed chooses one
+  // your own picture: a square of the letters c m y r g b k, and . for white
+  mosaics: List<cli.File>,
   layers: LayerCount = 4,  // how many cards the answer has, from 3 to 6
   decoys: DecoyCount = 2,  // how many cards almost fit, from 0 to 20
-  seed: Int?,  // the same seed and options make the same puzzle again
-} where picture is none or mosaic is none, "give --picture or --mosaic, but not both"
+  sets: SetCount?,         // make a different puzzle for each of a class's tables, from 2 to 16
+  seed: Int?,              // the same seed and options make the same puzzle again
+}
+  where pictures.is_empty() or mosaics.is_empty(), "give --picture or --mosaic, but not both",
+    sets is none or max(pictures.size, mosaics.size) <= (sets else 0),
+    "there are more pictures than sets"
 
 Options is cli.Cli {
-  folder as "FOLDER", picture as "--picture", mosaic as "--mosaic FILE"
+  folder as "FOLDER", pictures as "--picture", mosaics as "--mosaic FILE"
 }
 
-// Returns the target, and a name for it.
-fn choose_target(options: Options, seed: Int) -> (Picture, Text) {
-  if options.mosaic is some(file) {
-    return (mosaic.parse(io.read_text(file.path())), "own mosaic")
+// `name` is for the sheets, which have no room for a path, and `source` is for a class's summary.
+data Target { picture: Picture, name: Text, source: Text }
+
+fn gallery_target(subject: Subject) -> Target {
+  Target { picture: subject.picture(), name: subject.name, source: subject.name }
+}
+
+fn mosaic_target(file: cli.File) -> Target {
+  Target {
+    picture: mosaic.parse(io.read_text(file.path())),
+    name: "own mosaic",
+    source: file.text(),
+  }
+}
+
+// The whole gallery, starting from the picture that the seed chooses.
+fn gallery_from(seed: Int) -> List<Subject> {
+  first = seed.floor_mod(Subject.all.size)
+  Subject.all[first..].list() + Subject.all[..first].list()
+}
+
+// Returns a target for each set, or just one for a single puzzle.
+fn choose_targets(options: Options, seed: Int) -> List<Target> {
+  count = options.sets else {
+    if options.mosaics.last() is some(file) { return [mosaic_target(file)] }
+    return [gallery_target(options.pictures.last() else gallery_from(seed)[0])]
   }
 
-  subject = options.picture else Subject.all[seed.floor_mod(Subject.all.size)]
-  (subject.picture(), subject.name)
+  var targets = options.pictures.map(gallery_target)
+  for file in options.mosaics {
+    targets.push(mosaic_target(file) catch MosaicError(mistake) {
+      fail BadMosaic { path: file.text(), mistake }
+    })
+  }
+
+  if targets.is_empty() { targets = gallery_from(seed).map(gallery_target) }
+  List.filled_by(count, index => targets[index % targets.size])
+}
+
+type BadMosaic { path: Text, mistake: MosaicError }
+
+BadMosaic is Shown {
+  fn text(self) -> Text { "{@path}: {@mistake}" }
 }
 
 const target_name = "target.svg"
@@ -60,16 +101,47 @@ fn class_names() -> List<Text> {
     + [answers_name]
 }
 
-// Returns each file's name and contents.
-fn sheets(kit: Kit, stamp: Str) -> List<(Text, Text)> {
-  var files = List<(Text, Text)>()
-  for index, sheet in card_sheets(card_tiles(kit.puzzle), stamp) {
-    files.push((card_sheet_name(index), sheet))
-  }
+// Each file's name and contents, and what the summary says was made and saved.
+data Printout { files: List<(Text, Text)>, made: Text, saved: Text }
 
+fn describe(recipe: Recipe) -> Text {
+  "seed {recipe.seed}, {recipe.layers} of {recipe.layers + recipe.decoys} cards"
+}
+
+fn film_files(tiles: [Html], stamp: Str) -> List<(Text, Text)> {
+  var files = List<(Text, Text)>()
+  for index, sheet in card_sheets(tiles, stamp) { files.push((card_sheet_name(index), sheet)) }
+  files
+}
+
+fn puzzle_printout(target: Target, recipe: Recipe) -> Printout {
+  kit = maker.make(target.picture, recipe)
+  stamp = "{target.name}, {describe(recipe)}"
+  var files = film_files(card_tiles(kit.puzzle), stamp)
   files.push((target_name, target_sheet(kit.puzzle, stamp)))
   files.push((key_name, key_sheet(kit, stamp)))
-  files
+  Printout { files, made: "a puzzle: {stamp}", saved: files.map(file => file.0).join(", ") }
+}
+
+fn class_printout(targets: [Target], recipe: Recipe) -> Printout {
+  class = Class(targets.map(target => target.picture), recipe)
+  class_stamp = "{describe(recipe)} each"
+  count = class.sets.size
+  var tiles = List<Html>(), papers = List<(Text, Text)>(), made = "{count} sets: {class_stamp}"
+  for index, kit in class.sets {
+    set = index + 1
+    stamp = "{targets[index].name}, {describe(recipe)}"
+    tiles.append(card_tiles(kit.puzzle, set))
+    papers.push((set_target_name(index), target_sheet(kit.puzzle, stamp, set)))
+    papers.push((set_key_name(index), key_sheet(kit, stamp, set)))
+    made.add("\nSet {set}: {targets[index].source}")
+  }
+
+  papers.push((answers_name, answers_sheet(class, class_stamp)))
+  film = film_files(tiles, class_stamp)
+  sheets = film.size.with_noun("sheet", "sheets")
+  saved = "{sheets} of film, {count} targets, {count} keys and {answers_name}"
+  Printout { files: film + papers, made, saved }
 }
 
 type NotASheet { name: Text }
@@ -129,20 +201,23 @@ fn report(exit_code: u8, message: Str) -> u8 {
 
 fn main() -> u8 {
   // A run that's refused changes no file.
-  claim before replace_sheets(_, _) { maker.make returned _ }
+  claim before replace_sheets(_, _) { maker.make returned _ and not maker.make failed _ }
   claim if result is 1 | 2 { replace_sheets never called }
   claim never uses files except [files.read, replace_sheets]
 
   options = cli.read<Options>("panes") catch e { return cli.report(e) }
   Options { layers, decoys, .. } = options
   seed = options.seed else Random.below(1_000_000)
-  (target, name) = choose_target(options, seed) catch e { return report(2, "{e}") }
-  kit = maker.make(target, Recipe { layers, decoys, seed }) catch e { return report(1, e.message) }
+  recipe = Recipe { layers, decoys, seed }
+  targets = choose_targets(options, seed) catch e { return report(2, "{e}") }
+  printout = if options.sets is none {
+    puzzle_printout(targets[0], recipe) catch e { return report(1, e.message) }
+  } else {
+    class_printout(targets, recipe) catch e { return report(1, "{e}") }
+  }
 
-  stamp = "{name}, seed {seed}, {layers} of {layers + decoys} cards"
-  files = sheets(kit, stamp)
-  replace_sheets(options.folder.path(), files) catch e { return report(3, "{e}") }
-  Console.print("Made a puzzle: {stamp}")
-  Console.print("Saved in {options.folder.text()}: {files.map(file => file.0).join(", ")}")
+  replace_sheets(options.folder.path(), printout.files) catch e { return report(3, "{e}") }
+  Console.print("Made {printout.made}")
+  Console.print("Saved in {options.folder.text()}: {printout.saved}")
   0
 }

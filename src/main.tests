@@ -132,8 +132,8 @@ test "a single puzzle leaves a file or a folder of my own that has a class's nam
 test "a file that can't be read, and may be a class's sheet, blocks the run" with scenarios {
   with_tool(() => {
     expect run_command("out --seed 1").exit_code == 0
+    write_file("out/key-3.svg", saved_sheets()[0])
     before = saved_sheets()
-    write_file("out/key-3.svg", before[0])
     main_host().edit_disk(disk => { disk.denied = ["out/key-3.svg"] })
     run = run_command("out --seed 2")
     expect run.exit_code == 3 and run.stderr.contains("key-3.svg")
@@ -206,7 +206,16 @@ test "a refusal says why, and leaves the last puzzle alone" with scenarios {
 
 const sheet_names = ["cards-1", "cards-2", "cards-3", "cards-4", "cards-5", "target", "key"]
 
-fn saved_sheets() -> List<Text> { sheet_names.filter_map(name => read_file("out/{name}.svg")) }
+fn any_run_names() -> List<Text> {
+  List.filled_by(70, index => "cards-{index + 1}")
+    + List.filled_by(16, index => "target-{index + 1}")
+    + List.filled_by(16, index => "key-{index + 1}")
+    + ["target", "key", "answers"]
+}
+
+fn saved_sheets() -> List<Text> {
+  any_run_names().filter_map(name => read_file("out/{name}.svg"))
+}
 
 fn printed_tiles(name: Str) -> List<Tile> {
   svg = read_file("out/{name}") else return []
@@ -365,5 +374,79 @@ test "each card is printed as the key says to start it, with its label readable 
     expect run_command("out --seed 1").exit_code == 0
     expect viewer.view(read_file("out/cards-1.svg") else "").marks.all(mark => mark.is_upright)
     expect printed_cards().count((_, card) => card.label_spot[0].has(1)) == 6
+  })
+}
+
+test "a class's summary names each set's picture, and counts the sheets" with scenarios {
+  set_time_limit(120s)
+  ducks = List.filled_by(16, index => "Set {index + 1}: duck\n").join("")
+  (options, summary) = each(
+    (
+      "--sets 3 --seed 7",
+      "Made 3 sets: seed 7, 4 of 6 cards each\nSet 1: tulip\nSet 2: boat\nSet 3: duck\nSaved in out: 3 sheets of film, 3 targets, 3 keys and answers.svg\n",
+    ),
+    (
+      "--sets 16 --picture duck --layers 6 --decoys 20 --seed 1",
+      "Made 16 sets: seed 1, 6 of 26 cards each\n{ducks}Saved in out: 70 sheets of film, 16 targets, 16 keys and answers.svg\n",
+    ),
+    (
+      "--sets 2 --picture fish --picture boat --layers 3 --decoys 0 --seed 4",
+      "Made 2 sets: seed 4, 3 of 3 cards each\nSet 1: fish\nSet 2: boat\nSaved in out: 1 sheet of film, 2 targets, 2 keys and answers.svg\n",
+    ),
+    (
+      "--sets 5 --mosaic hut.txt --mosaic art/flag.txt --layers 3 --decoys 1 --seed 5",
+      "Made 5 sets: seed 5, 3 of 4 cards each\nSet 1: hut.txt\nSet 2: art/flag.txt\nSet 3: hut.txt\nSet 4: art/flag.txt\nSet 5: hut.txt\nSaved in out: 4 sheets of film, 5 targets, 5 keys and answers.svg\n",
+    ),
+  )
+  with_tool(() => {
+    write_file("hut.txt", "ccrcc\ncrrrc\nrrrrr\ncybyc\nggggg\n")
+    write_file("art/flag.txt", "kyyyc\nkyrrc\nkyyyc\nkcccc\nggggg\n")
+    expect run_command("out {options}") == CommandResult { stdout: summary }
+  })
+}
+
+test "with no picture named, the sets go round the gallery from the seed's" (seed: Int) {
+  names = Subject.all.map(subject => subject.name).sorted()
+  expect gallery_from(seed).map(subject => subject.name)
+    == List.filled_by(8, index => names[(seed.floor_mod(8) + index) % 8])
+}
+
+test "without --sets, the last picture or mosaic is still the one that counts" with scenarios {
+  with_tool(() => {
+    expect run_command("out --picture fish --picture duck --seed 7") == CommandResult {
+      stdout: "Made a puzzle: duck, seed 7, 4 of 6 cards\nSaved in out: cards-1.svg, target.svg, key.svg\n",
+    }
+
+    expect run_command("out --mosaic gone --mosaic cross.txt --seed 1").exit_code == 0
+    expect printed_tiles("target.svg")[0].rows.size == 3
+  })
+}
+
+test "a class's refusal says why, and leaves the last run's sheets alone" with scenarios {
+  with_tool(() => {
+    write_file("tiny.txt", "cm\ny.\n")
+    expect run_command("out --seed 1").exit_code == 0
+    before = saved_sheets()
+    expect run_command("out --sets 2 --mosaic tiny.txt --layers 3 --decoys 0 --seed 1") == refusal(
+      1,
+      "set 2: found no cards that differ from the earlier sets'. Ask for fewer sets, or use another picture",
+    )
+    expect run_command("out --sets 2 --mosaic night.txt --mosaic typo.txt")
+      == refusal(2, "typo.txt: line 2: 'x' isn't a color. Use . c m y r g b or k")
+    expect run_command("out --sets 2 --mosaic cross.txt --mosaic gone")
+      == refusal(2, "\"gone\": no such file or folder")
+    for wrong in [
+      "1",
+      "17",
+      "two",
+      "2 --picture duck --picture fish --picture boat --seed 1",
+      "2 --mosaic cross.txt --mosaic cross.txt --mosaic cross.txt",
+      "2 --picture duck --mosaic cross.txt",
+    ] {
+      run = run_command("out --sets {wrong}")
+      expect run.exit_code == 2 and run.stdout == ""
+    }
+
+    expect saved_sheets() == before
   })
 }
