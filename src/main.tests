@@ -224,7 +224,7 @@ fn printed_tiles(name: Str) -> List<Tile> {
 
 fn printed_cards() -> Map<Text, Tile> {
   var cards = Map<Text, Tile>()
-  for sheet in 1..=5 {
+  for sheet in 1..=70 {
     for tile in printed_tiles("cards-{sheet}.svg") {
       expect not cards.has(tile.label)
       cards[tile.label] = tile
@@ -240,11 +240,20 @@ fn stacked(side: Int, laid: [Rows]) -> Rows {
   model.square(side, cells)
 }
 
-// Lays the printed cards as the key says, and compares each of the key's pictures.
 fn follow_key(layers: Int, decoys: Int) {
-  cards = printed_cards()
   target = printed_tiles("target.svg")[0].rows
-  key = printed_tiles("key.svg")
+  _ = lay_cards(printed_cards(), target, printed_tiles("key.svg"), layers, decoys)
+}
+
+// Lays the printed cards as the key says, and compares each of the key's pictures. Returns the
+// labels of the answer.
+fn lay_cards(
+  cards: Map<Text, Tile>,
+  target: Rows,
+  key: [Tile],
+  layers: Int,
+  decoys: Int,
+) -> List<Text> {
   expect cards.size == layers + decoys and key.size == 2 * layers + decoys
 
   var laid = Map<Text, Rows>()
@@ -276,6 +285,8 @@ fn follow_key(layers: Int, decoys: Int) {
       }
     }
   }
+
+  laid.keys()
 }
 
 test "following the key with the printed cards makes the printed target" (
@@ -448,5 +459,86 @@ test "a class's refusal says why, and leaves the last run's sheets alone" with s
     }
 
     expect saved_sheets() == before
+  })
+}
+
+fn cards_of_set(cards: Map<Text, Tile>, set: Int) -> Map<Text, Tile> {
+  var own = copy cards
+  own.retain((label, _) => label[..label.size - 1] == "{set}")
+  own
+}
+
+// Returns the labels that answers.svg gives for each set, once they've made that set's target.
+fn follow_class_keys(sets: Int, layers: Int, decoys: Int) -> List<List<Text>> {
+  cards = printed_cards()
+  page = viewer.view(read_file("out/answers.svg") else "")
+  pictures = reader.tiles(page)
+  expect pictures.size == sets
+  List.filled_by(sets, index => {
+    set = index + 1
+    target = printed_tiles("target-{set}.svg")[0].rows
+    key = printed_tiles("key-{set}.svg")
+    answer = lay_cards(cards_of_set(cards, set), target, key, layers, decoys)
+    expect pictures[index].rows == target
+    expect reader.words_beside(page, pictures[index]) == ["Set {set}", answer.join(", ")]
+    answer
+  })
+}
+
+test "a class's cards fill the film in order, and each set's make its target as its key says"
+    with scenarios {
+  set_time_limit(120s)
+  (sets, layers, decoys) = each((2, 3, 0), (3, 4, 3), (12, 5, 0), (16, 6, 20))
+  with_tool(() => {
+    options = "--sets {sets} --layers {layers} --decoys {decoys} --seed 3"
+    expect run_command("out {options}").exit_code == 0
+    _ = follow_class_keys(sets, layers, decoys)
+    letters = "ABCDEFGHIJKLMNOPQRSTUVWXYZ"[..layers + decoys].char_list()
+    labels = List.filled_by(sets, index => letters.map(letter => "{index + 1}{letter}")).flatten()
+    for sheet, group in labels.chunks(6).list() {
+      expect printed_tiles("cards-{sheet + 1}.svg").map(tile => tile.label) == group
+    }
+
+    for index in 0..sets {
+      picture = model.picture_rows(Subject.all[(3 + index) % 8].picture())
+      expect printed_tiles("target-{index + 1}.svg")[0].rows == picture
+      for name in ["target", "key"] {
+        expect (read_file("out/{name}-{index + 1}.svg") else "").contains(">Set {index + 1}: ")
+      }
+    }
+
+    expect saved_sheets().size == labels.size.ceil_div(6) + 2 * sets + 1
+    for svg in saved_sheets() {
+      expect svg.contains("seed 3,")
+      expect_room_for_everything(svg)
+    }
+  })
+}
+
+test "of all stacks of a set's printed cards, only those in answers.svg make its target"
+    with scenarios {
+  set_time_limit(120s)
+  with_tool(() => {
+    write_file("own.txt", "rg..\n..b.\ny..k\n...c")
+    options = "--sets 5 --mosaic own.txt --mosaic cross.txt --layers 3 --decoys 1 --seed 5"
+    expect run_command("out {options}").exit_code == 0
+    for index, answer in follow_class_keys(5, 3, 1) {
+      cards = cards_of_set(printed_cards(), index + 1)
+      target = printed_tiles("target-{index + 1}.svg")[0].rows
+      expect target.size == [4, 3][index % 2]
+      var selections = model.matching_selections(target, cards.map((_, card) => card.rows))
+      selections.dedup()
+      expect selections == [cards.keys().map(label => answer.has(label))]
+    }
+  })
+}
+
+test "a late table's set leaves the printed cards and keys of the others as they were"
+    with scenarios {
+  with_tool(() => {
+    expect run_command("out --sets 4 --decoys 1 --seed 9").exit_code == 0
+    (cards, key) = (printed_cards().values(), read_file("out/key-4.svg"))
+    expect run_command("out --sets 7 --decoys 1 --seed 9").exit_code == 0
+    expect printed_cards().values()[..20] == cards and read_file("out/key-4.svg") == key
   })
 }
