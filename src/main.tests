@@ -542,3 +542,70 @@ test "a late table's set leaves the printed cards and keys of the others as they
     expect printed_cards().values()[..20] == cards and read_file("out/key-4.svg") == key
   })
 }
+
+const run_kinds = ["--decoys 3", "--sets 2", "--sets 4 --layers 5 --decoys 6"]
+
+test "any run leaves just its own sheets, whatever run came before" with scenarios {
+  set_time_limit(120s)
+  with_tool(() => {
+    command = "out {each(run_kinds)} --seed 2"
+    expect run_command(command).exit_code == 0
+    alone = saved_sheets()
+    earlier = each("--decoys 20", "--sets 16 --layers 6 --decoys 20")
+    expect run_command("out {earlier} --seed 1").exit_code == 0
+    expect run_command(command).exit_code == 0 and saved_sheets() == alone
+  })
+}
+
+test "my own file blocks a class if it'd block a puzzle, or if its name is needed" with scenarios {
+  set_time_limit(120s)
+  blocking = sheet_names.list() + ["cards-6", "target-1", "target-4", "key-4", "answers"]
+  name = each(blocking + ["cards-7", "cards-70", "target-5", "key-5", "key-16"])
+  with_tool(() => {
+    expect run_command("out --sets 5 --decoys 5 --seed 1").exit_code == 0
+    write_file("out/{name}.svg", "my own drawing\n")
+    before = saved_sheets()
+    run = run_command("out --sets 4 --decoys 5 --seed 2")
+    expect read_file("out/{name}.svg") == "my own drawing\n"
+    if blocking.has(name) {
+      expect saved_sheets() == before
+      expect run
+        == refusal(3, "{name}.svg isn't a puzzle's sheet. Move it, or choose another folder")
+    } else {
+      expect run.exit_code == 0 and not saved_sheets().any(svg => svg.contains("seed 1,"))
+    }
+  })
+}
+
+test "my own cards-5.svg blocks even a class that doesn't need it" with scenarios {
+  with_tool(() => {
+    write_file("out/cards-5.svg", "my own drawing\n")
+    expect run_command("out --sets 2 --picture duck --seed 7").exit_code == 3
+    expect saved_sheets() == ["my own drawing\n"]
+  })
+}
+
+test "a kill, a power cut or a failing disk never mixes a class with another run" with scenarios {
+  set_time_limit(120s)
+  (first, second) = each(("--sets 3", ""), ("", "--sets 2"), ("--sets 3", "--sets 2"))
+  with_tool(() => {
+    write_file("out/key-9.svg", "my own drawing\n")
+    command = "out --picture fish --layers 3 --decoys 0 --seed 2 {second}"
+    expect run_command(command).exit_code == 0
+    later = saved_sheets()
+    expect run_command("out --picture duck --seed 1 {first}").exit_code == 0
+    earlier = saved_sheets()
+    run = simulate(() => run_command(command))
+    left = saved_sheets()
+    expect left.all(svg => earlier.has(svg)) or left.all(svg => later.has(svg))
+    if run.exit_code == 0 { expect left == later }
+    expect run_command(command).exit_code == 0 and saved_sheets() == later
+    expect read_file("out/key-9.svg") == "my own drawing\n"
+  })
+}
+
+test "a class and another run into one folder act as if one came after the other" with scenarios {
+  set_time_limit(120s)
+  small = "out --layers 3 --decoys 0"
+  with_tool(() => check_concurrent("{small} --seed 1 --sets 2", "{small} --seed 2"))
+}

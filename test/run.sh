@@ -22,3 +22,20 @@ largest dot
 # A long search for decoys: nearly every card hides in this picture, so most splits have none.
 mosaic 'r == 0 && c == 1 ? "." : "k"' > night.txt
 largest night
+
+# The largest class from the gallery has ten seconds.
+timeout 10 "$PROGRAM" class --sets 16 --layers 6 --decoys 20 --seed 1
+test "$(cat class/cards-*.svg | grep -c '>Card [0-9]*[A-Z]<')" = 416
+
+"$PROGRAM" class --sets 16 --mosaic busy.txt --layers 6 --decoys 20 --seed 1
+test "$(ls class | wc -l)" -eq 103
+
+# A pipe or a link is never a sheet, so it stays if its name isn't needed, and blocks a run if it is.
+rm class/key-3.svg class/key-4.svg
+mkfifo class/key-3.svg
+ln -s ../busy/key.svg class/key-4.svg
+"$PROGRAM" class --seed 1
+status=0
+"$PROGRAM" class --sets 3 --seed 1 || status=$?
+test "$status" = 3
+test "$(LC_ALL=C ls class | tr '\n' ' ')" = "cards-1.svg key-3.svg key-4.svg key.svg target.svg "
