@@ -1,6 +1,6 @@
 // A puzzle for each table of a class. Only this module can make a Class, so none is printed whose
 // sets aren't proved to differ.
-import ./copying { is_least_used, shares_no_card }
+import ./copying { is_least_used, is_new }
 import ./grid { Picture }
 import ./kit { Kit }
 import ./maker { MakeError, Recipe }
@@ -10,9 +10,11 @@ pub const max_sets = 16
 pub type SetCount = Int where 2 <= it <= max_sets, "must be from 2 to 16"
 
 pub type Class { pub readonly sets: List<Kit> }
+  // No two sets share a card, in any pose.
   claim every index, kit in @sets {
-    every earlier in @sets[..index] { shares_no_card(earlier.puzzle.deck, kit.puzzle.deck) }
+    every card in kit.puzzle.deck.cards { is_new(card, @sets[..index]) }
   }
+  // No answer's letters come round again while another choice has been used less.
   claim every index, kit in @sets {
     is_least_used(kit.puzzle.choice(), @sets[..index].map(earlier => earlier.puzzle.choice()))
   }
@@ -28,6 +30,12 @@ FailedSet is Shown {
 // a late table.
 pub fn Class.new(targets: [Picture], recipe: Recipe) -> Class {
   claim if succeeds { result.sets.map(kit => kit.puzzle.deck.target) == targets }
+  claim if succeeds {
+    every kit in result.sets {
+      kit.puzzle.deck.cards.size == recipe.layers + recipe.decoys
+        and kit.puzzle.answer.count(choice => choice is not none) == recipe.layers
+    }
+  }
 
   var sets = List<Kit>()
   for index, target in targets {

@@ -1,13 +1,12 @@
 // The rules that keep one table of a class from copying another.
-import ./grid { Card, Pose, posed, shows }
+import ./grid { Card, Pose, likeness_carries_over, posed, shows }
 import ./kit { Kit }
 import ./puzzle { Choice }
-import ./solver { Deck }
 
-// Whether no turn or flip makes a card of one deck look like a card of the other.
-pub spec fn shares_no_card(deck: Deck, other: Deck) -> Bool {
-  every card in deck.cards {
-    every face in other.cards {
+// Whether no turn or flip makes a card of these sets look like this one.
+pub spec fn is_new(face: Card, kits: [Kit]) -> Bool {
+  every kit in kits {
+    every card in kit.puzzle.deck.cards {
       every pose: Pose { not shows(card, pose, face) }
     }
   }
@@ -15,8 +14,35 @@ pub spec fn shares_no_card(deck: Deck, other: Deck) -> Bool {
 
 // Returns how each card of these sets looks in each pose.
 pub fn printed_faces(kits: [Kit]) -> Set<Card> {
+  claim every face: Card {
+    if not result.has(face) { is_new(face, kits) }
+  }
+
   cards = kits.flat_map(kit => kit.puzzle.deck.cards)
-  Set.of(cards.flat_map(card => Pose.all.map(pose => posed(card, pose))))
+  Set.of(cards.flat_map(card => faces_of(card)))
+}
+
+fn faces_of(card: Card) -> List<Card> {
+  claim every pose: Pose, face: Card {
+    if shows(card, pose, face) { result.has(face) }
+  } by {
+    prove result[Int(pose)] == face
+  }
+
+  Pose.all.map(pose => posed(card, pose))
+}
+
+pub proof fn new_in_every_pose(printed: Card, pose: Pose, face: Card, kits: [Kit]) {
+  require shows(printed, pose, face), is_new(face, kits)
+  claim is_new(printed, kits)
+
+  prove every kit in kits {
+    every card in kit.puzzle.deck.cards {
+      every first: Pose { not shows(card, first, printed) }
+    }
+  } by {
+    if shows(card, first, printed) { likeness_carries_over(card, first, printed, pose, face) }
+  }
 }
 
 // Whether no other choice of as many letters has been used less often than this one.

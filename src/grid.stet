@@ -196,6 +196,38 @@ pub proof fn poses_are_complete(pose: Pose, side: Side, spot: Spot) {
   claim after_flip(pose).source(side, mirrored) == pose.source(side, spot)
 }
 
+// The pose of a card that's laid in this one, and then handled as for `next`.
+pub spec fn Pose.followed_by(self, next: Pose) -> Pose {
+  start = if next.is_flipped { after_flip(self) } else { self }
+  match next.quarter_turns {
+    0 => start
+    1 => after_turn(start)
+    2 => after_turn(after_turn(start))
+    else => after_turn(after_turn(after_turn(start)))
+  }
+}
+
+// A card that looks like another also looks like whatever that one does.
+pub proof fn likeness_carries_over(card: Card, pose: Pose, other: Card, next: Pose, face: Card) {
+  require shows(card, pose, other), shows(other, next, face)
+  claim shows(card, pose.followed_by(next), face)
+
+  side = card.side
+  prove every cell, film in face.cells { film_at(card, pose.followed_by(next), cell) == film } by {
+    spot = Spot { row: cell / side, column: cell % side }
+    from = next.source(side, spot)
+    sources_compose(pose, next, side, spot)
+    between = from.row * side + from.column
+    prove between / side == from.row and between % side == from.column
+    prove film_at(card, pose, between) == other.cells[between]
+  }
+}
+
+proof fn sources_compose(pose: Pose, next: Pose, side: Side, spot: Spot) {
+  require 0 <= spot.row < side, 0 <= spot.column < side
+  claim pose.followed_by(next).source(side, spot) == pose.source(side, next.source(side, spot))
+}
+
 spec fn after_turn(pose: Pose) -> Pose {
   match pose {
     :upright => :right

@@ -1,6 +1,6 @@
 // Makes a puzzle from a picture: splits it, adds decoys, scrambles the cards and has them checked.
 import random
-import ./copying { is_due, is_least_used, printed_faces, shares_no_card }
+import ./copying { is_due, is_least_used, is_new, new_in_every_pose, printed_faces }
 import ./decoy { Decoy, decoys, make_room }
 import ./grid { Card, Picture, Pose, turned_away }
 import ./kit { Kit, NearMiss, a_near_copy_almost_fits, covers_the_decoys }
@@ -35,7 +35,7 @@ pub fn make(target: Picture, recipe: Recipe, earlier: [Kit] = []) -> Kit {
   }
 
   claim if succeeds {
-    every kit in earlier { shares_no_card(kit.puzzle.deck, result.puzzle.deck) }
+    every card in result.puzzle.deck.cards { is_new(card, earlier) }
   }
 
   claim if succeeds {
@@ -61,7 +61,7 @@ pub fn make(target: Picture, recipe: Recipe, earlier: [Kit] = []) -> Kit {
       continue
     }
 
-    return deal(target, layers, fakes, earlier.map(kit => kit.puzzle.choice()), edit rng)
+    return deal(target, layers, fakes, earlier, edit rng)
   }
 
   fail if found_a_copy { MakeError.too_alike } else { MakeError.too_few_decoys }
@@ -72,23 +72,31 @@ fn deal(
   target: Picture,
   layers: [Card],
   fakes: [Decoy],
-  used: [Choice],
+  earlier: [Kit],
   edit rng: random.Rng,
 ) -> Kit {
   proved require every fake in fakes { fake.imitates(target, layers) }
+  proved require every layer in layers { is_new(layer, earlier) }
+  proved require every fake in fakes { is_new(fake.card, earlier) }
   claim result.puzzle.deck.target == target
   claim result.puzzle.deck.cards.size == layers.size + fakes.size
   claim result.puzzle.answer.count(choice => choice is not none) == layers.size
   claim result.near_misses.size == fakes.size
-  claim is_least_used(result.puzzle.choice(), used)
+  claim every card in result.puzzle.deck.cards { is_new(card, earlier) }
+  claim is_least_used(result.puzzle.choice(), earlier.map(kit => kit.puzzle.choice()))
 
   laid = layers.list() + fakes.map(fake => fake.card)
   var poses = answer_poses(layers.size, edit rng)
   for _ in fakes { poses.push(Pose.all[rng.below(Pose.all.size)]) }
 
+  used = earlier.map(kit => kit.puzzle.choice())
   order = dealing_order(laid.size, layers.size, used, edit rng)
   proof each_is_dealt_once(order, layers.size, fakes.size)
   cards = order.map(from => turned_away(laid[from], poses[from]))
+  prove every at, card in cards { is_new(card, earlier) } by {
+    new_in_every_pose(card, poses[order[at]], laid[order[at]], earlier)
+  }
+
   answer: Plan = order.map(from => if from < layers.size { some(poses[from]) } else { none })
 
   // The layers have no ink to spare, and no decoy fits, so only a bug could fail this check.
