@@ -219,7 +219,6 @@ pub proof fn likeness_carries_over(card: Card, pose: Pose, other: Card, next: Po
     sources_compose(pose, next, side, spot)
     between = from.row * side + from.column
     prove between / side == from.row and between % side == from.column
-    prove film_at(card, pose, between) == other.cells[between]
   }
 }
 
