@@ -28,7 +28,7 @@ data Options {
   seed: Int?,              // the same seed and options make the same puzzle again
 }
   where pictures.is_empty() or mosaics.is_empty(), "give --picture or --mosaic, but not both",
-    sets is none or max(pictures.size, mosaics.size) <= (sets else 0),
+    not (sets is some(count) and max(pictures.size, mosaics.size) > count),
     "there are more pictures than sets"
 
 Options is cli.Cli {
