@@ -33,17 +33,40 @@ It exits with 1 if it can't make that puzzle from the picture, 2 for a wrong opt
 if it can't save the sheets. If it saves them but can't print its summary, it exits with 101, or 141
 for a closed pipe.
 
-The sheets replace those of an earlier puzzle. If a file of your own in the folder has a sheet's name,
-nothing is saved.
+The sheets replace all those of an earlier puzzle or class. Nothing is saved if a file of your own in
+the folder has a name that the run needs, or is named cards-1.svg to cards-5.svg, target.svg or key.svg.
+
+## A whole class
+
+`--sets` makes a puzzle for each of 2 to 16 tables, all with the same `--layers` and `--decoys`:
+
+    tmp/panes tmp/class --sets 8 --seed 7
+    tmp/panes tmp/class --sets 8 --picture duck --picture fish
+
+| File | It has |
+|-|-|
+| cards-1.svg, … | all the cards, by set and then by letter, six a sheet, with labels such as "Card 12B" |
+| target-1.svg, …, key-1.svg, … | each set's target and key |
+| answers.svg | one page with each set's number, picture and answer |
+
+Repeat `--picture` or `--mosaic`, at most once for each set, and the sets take them in turn. With
+neither, they go through the gallery in order, from the picture that the seed chooses.
+
+No two sets share a card, and no choice of letters is the answer again until all have been used. For a
+late table, run it again with the same seed and options and more sets: the earlier sets stay as they
+were. The last sheet of film that you printed may now have new cards in its empty places.
+
+If a set can't be made, or made different enough, the run names it, exits with 1 and changes nothing.
+That can happen with a tiny, dark or nearly blank mosaic.
 
 ## How sure it is
 
-**Checked on every run,** before anything is saved:
+**Checked on every run,** for each set, before anything is saved:
 - The answer matches the target in every cell under the mixing table.
 - No other selection of cards does, of any size, however they're turned and flipped. So each card of
   the answer is needed.
 
-**Proved,** of the puzzle that's handed to the drawing code:
+**Proved,** of each puzzle that's handed to the drawing code:
 - That check is right. Its search finds every stack that matches and no others, though it skips poses
   that show a wrong ink, and no puzzle can be built without passing it.
 - The check covers what hands can do. Take any of the cards, give each any series of quarter turns and
@@ -51,13 +74,16 @@ nothing is saved.
   cards. In the answer's poses, those cards show it in every order (src/pile.stet).
 - In the mixing table a film adds its own ink and removes none, so stacking order never changes a color.
 - The puzzle has the picture, and the numbers of answer cards and decoys, that were asked for. Reading
-  the options and the mosaic is only tested.
+  the options and the mosaic, and choosing each set's picture, is only tested.
 - Every decoy has a pose in which, in place of one of the answer's cards, it gets just one or two cells
   wrong (src/kit.stet).
-- A picture is refused for too little ink just when it has fewer inks than layers, and never for too
-  few decoys if none were asked for. A run that exits with 1 or 2 changes no file.
-- No file is removed until its name has passed the check for files of your own, and nothing is saved
-  before that check. Telling a sheet from another file is only tested.
+- In a class, no turn or flip makes a card look like one of a later set, and no answer has letters
+  that the earlier sets used more often than some other choice (src/class.stet).
+- A picture is refused for too little ink just when it has fewer inks than layers, never for too few
+  decoys if none were asked for, and never as a copy if there's no earlier set. A run that exits with 1
+  or 2 changes no file.
+- No file is removed or saved until its name has passed the check for files of your own. Telling a
+  sheet from another file is only tested.
 
 The proofs don't say that a puzzle is found. One that failed its check would stop the program with
 nothing saved.
@@ -65,9 +91,13 @@ nothing saved.
 **Only tested:**
 - Puzzles are found, and pass the check: for the gallery, for random mosaics of 5 to 32 cells a side,
   and for black ones of 8 to 11 with a single speck of color.
+- Each picture of the gallery makes any class, and the largest class takes under ten seconds. More sets
+  leave the earlier ones as they were, and a refusal names the first set that failed.
 - The sheets show the puzzle that was checked. For every size from 2 to 32, tests work out where the
   SVG's marks land, and follow the key with the printed cards. They also solve three printed puzzles by
   trying every stack.
+- The printed cards with a set's number make its target as its key says, and answers.svg gives those
+  cards. That's followed for five classes, and one of them is also solved by trying every stack.
 - Cut cards line up: the cells are centered within the cut edge, and the cards, the target and the
   frame are of one size. Any number of cards stay on their sheets without touching. Of a line of text,
   only its anchor is tested, and not its width.
@@ -77,7 +107,8 @@ nothing saved.
 - The answer's cards take turns at being imitated, while they have decoys left. On pictures of up to 4
   cells a side, each choice is compared with a list of every possible decoy.
 - A file that isn't a sheet is never lost, and a run that one blocks changes nothing.
-- A failed save, a kill, a power cut, or two runs at once, never leaves the sheets of two puzzles in
-  one folder. A save that's cut short may leave some sheets missing.
+- A run removes all of an earlier run's sheets. A failed save, a kill, a power cut, or two runs at once,
+  never leaves the sheets of two runs in one folder. A save that's cut short may leave some sheets
+  missing.
 
 It hasn't been tried on real film, where the shades will depend on the printer.
