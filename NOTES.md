@@ -1,12 +1,9 @@
 # Notes
 
 ## Open questions about the spec
-- **May an unreadable file stop a run that doesn't need its name?** We say yes, if a class's sheet
-  could have that name, as with key-3.svg. It may be an earlier sheet or a file of your own, so only
-  refusing the run (exit 3, nothing changed) is sure to keep rules 7 and 10.
-- **Is a sheet that you renamed a file of your own?** Not if its new name is one that a run can save.
-  A key.svg that you renamed to key-3.svg is removed as an earlier class's sheet. As key-table-3.svg
-  it's left alone.
+- **What if spares are asked for in a folder that holds another puzzle or class?** We refuse the run
+  (exit 3, nothing changed). Saving would break rule 10, and removing those sheets would lose a puzzle
+  to a mistyped seed. Another `--sets` is another class, so after a late table use the later command.
 
 ## Rules that must always hold
 1. The answer's cards, laid as the key says, make the target in every cell under the printed table.
@@ -21,7 +18,12 @@
    choice has been used less.
 9. The printed cards with a set's number make that set's target by just one selection, the one that
    its key and answers.svg give. Rules 1 to 5 hold for each set.
-10. A folder never holds the sheets of two different runs.
+10. A folder never holds the sheets of two different runs. Spares count as sheets of the run whose
+    cards they replace.
+11. A spare is exactly the card that it replaces, with the same cells, label and size, printed the
+    same way up.
+12. Without `--spare`, the same seed and options make the same sheets and summary as they did before
+    there were spares.
 
 ## Other rules
 - An ink on top of itself is no darker in the table. Real film does darken a little, so the answer
@@ -46,10 +48,16 @@
 - Without `--sets`, a repeated `--picture` or `--mosaic` means its last value.
 - A sheet calls every mosaic "own mosaic". A class's summary, and its message about a mistake in a
   mosaic, give the path.
-- Saving first removes every sheet named cards-1.svg to cards-70.svg, target.svg, key.svg,
-  target-1.svg to target-16.svg, key-1.svg to key-16.svg or answers.svg. A sheet is known by its
-  opening tag. A failed save doesn't keep the earlier sheets, so it can leave neither run's whole.
-- Anything but a sheet, even a link or a folder, refuses a run if it's named cards-1.svg to
-  cards-5.svg, target.svg or key.svg, or if the run needs its name. Otherwise it's left alone. A run
-  that's refused changes nothing.
+- Saving a puzzle or a class first removes every sheet named cards-1.svg to cards-70.svg, target.svg,
+  key.svg, target-1.svg to target-16.svg, key-1.svg to key-16.svg, answers.svg or spares.svg. A sheet
+  is known by its opening tag, so one that you renamed to such a name goes too. A failed save doesn't
+  keep the earlier sheets, so it can leave neither run's whole.
+- Anything but a sheet, even a link or a folder, refuses any run if it's named cards-1.svg to
+  cards-5.svg, target.svg or key.svg, or if the run needs its name. Spares need only spares.svg.
+  Otherwise it's left alone. A run that's refused changes nothing.
+- A file that can't be read refuses any run if a sheet could have its name, since it may be one.
+- Spares join a folder only if each sheet there is, byte for byte, one that the command makes without
+  `--spare`. Some may be missing. Earlier spares are replaced whichever puzzle they were for.
+- A label is typed as it's printed, apart from its case: `03B` and `B` name no card of a class, and
+  `1B` none of a single puzzle. A wrong label exits with 2 even if the puzzle can't be made.
 - A mosaic's letters may be in either case, and its spaces and blank lines are ignored.
