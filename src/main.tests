@@ -1,8 +1,10 @@
 // These tests run the real main on a simulated machine.
+import codec
 import random
 import server/scenarios {
   CommandResult, check_concurrent, main_host, read_file, read_file_bytes, run_command, write_file,
 }
+import sha256
 import ./model { Rows }
 import ./reader { Tile, handled }
 import ./viewer { is_near }
@@ -608,4 +610,27 @@ test "a class and another run into one folder act as if one came after the other
   set_time_limit(120s)
   small = "out --layers 3 --decoys 0"
   with_tool(() => check_concurrent("{small} --seed 1 --sets 2", "{small} --seed 2"))
+}
+
+// Spares are made from the seed alone, so they only fit cards that are already cut out while this
+// holds. The digests are of sheets that were saved before there were spares.
+test "the same seed and options still make the same sheets, byte for byte" with scenarios {
+  (options, digest) = each(
+    (
+      "--picture duck --decoys 3 --seed 7",
+      "be30052900f86632731afe1efab5c0d9193cc2a5f71124d8772ad5255d531758",
+    ),
+    (
+      "--mosaic cross.txt --layers 3 --seed -1",
+      "d96afeaea239dbac056913c6ddbbdd21e023d0f8e88d654df294a8520d95836b",
+    ),
+    (
+      "--sets 3 --decoys 3 --seed 7",
+      "757449f1f8eb1c6889bce65a2d6a6b842d7a9d69b97b4615a45b2e7fcfadc758",
+    ),
+  )
+  with_tool(() => {
+    expect run_command("out {options}").exit_code == 0
+    expect codec.hex(sha256.sha256(saved_sheets().join(""))) == digest
+  })
 }
