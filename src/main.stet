@@ -83,6 +83,7 @@ BadMosaic is Shown {
 const target_name = "target.svg"
 const key_name = "key.svg"
 const answers_name = "answers.svg"
+const spares_name = "spares.svg"
 
 fn card_sheet_name(index: Int) -> Text { "cards-{index + 1}.svg" }
 fn set_target_name(index: Int) -> Text { "target-{index + 1}.svg" }
@@ -186,10 +187,10 @@ fn replace_sheets(path: Path, files: [(Text, Text)]) {
   folder = io.Folder.open_or_create(path)
   _lock = folder.lock()
 
-  // Someone's own file blocks the run under these names. Under a class's others, it's left alone.
+  // Someone's own file blocks the run under these names. Under the others, it's left alone.
   reserved = puzzle_names() + files.map(file => file.0).filter(name => not puzzle_names().has(name))
-  names =
-    reserved + class_names().filter(name => not reserved.has(name) and holds_sheet(folder, name))
+  others = (class_names() + [spares_name]).filter(name => not reserved.has(name))
+  names = reserved + others.filter(name => holds_sheet(folder, name))
   check_replaceable(folder, names)
   for name in names { folder.remove(name) }
   for (name, svg) in files { folder.save(name, svg) }

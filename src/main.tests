@@ -212,7 +212,7 @@ fn any_run_names() -> List<Text> {
   List.filled_by(70, index => "cards-{index + 1}")
     + List.filled_by(16, index => "target-{index + 1}")
     + List.filled_by(16, index => "key-{index + 1}")
-    + ["target", "key", "answers"]
+    + ["target", "key", "answers", "spares"]
 }
 
 fn saved_sheets() -> List<Text> {
@@ -632,5 +632,18 @@ test "the same seed and options still make the same sheets, byte for byte" with 
   with_tool(() => {
     expect run_command("out {options}").exit_code == 0
     expect codec.hex(sha256.sha256(saved_sheets().join(""))) == digest
+  })
+}
+
+test "a puzzle or a class removes a sheet of spares, but not a spares.svg of my own"
+    with scenarios {
+  command = "out --seed 2 {each("", "--sets 2")}"
+  with_tool(() => {
+    expect run_command("out --seed 1").exit_code == 0
+    write_file("out/spares.svg", saved_sheets()[0])
+    expect run_command(command).exit_code == 0 and read_file("out/spares.svg") is none
+    write_file("out/spares.svg", "my own drawing\n")
+    expect run_command(command).exit_code == 0
+    expect read_file("out/spares.svg") == "my own drawing\n"
   })
 }
