@@ -4,29 +4,49 @@ import ./draw { tile_size }
 import ./puzzle { Puzzle }
 
 const columns = 2
-const per_sheet = 6
+pub const per_sheet = 6
 
 // Enough for a card of each letter in so many puzzles.
 pub fn max_sheets(puzzles: Int) -> Int { (26 * puzzles).ceil_div(per_sheet) }
 
-pub fn card_tiles(puzzle: Puzzle, set: Int? = none) -> List<Html> {
+pub data CardTile { label: Text, drawing: Html }
+
+pub fn card_tiles(puzzle: Puzzle, set: Int? = none) -> List<CardTile> {
   cards = puzzle.deck.cards
-  List.filled_by(cards.size, card => draw.card_tile(cards[card], draw.label(set, card), :upright))
+  List.filled_by(cards.size, card => {
+    label = draw.label(set, card)
+    CardTile { label, drawing: draw.card_tile(cards[card], label, :upright) }
+  })
 }
 
-pub fn card_sheets(tiles: [Html], stamp: Str) -> List<Text> {
+pub fn card_sheets(tiles: [CardTile], stamp: Str) -> List<Text> {
   groups = tiles.chunks(per_sheet).list()
   var sheets = List<Text>()
   for sheet, group in groups {
-    var placed = List<Html>()
-    for slot, tile in group {
-      x = 14 + (slot % columns) * (tile_size + 6)
-      y = 11 + (slot / columns) * (tile_size + 2)
-      placed.push(draw.place(x, y, tile_size, tile))
-    }
-
-    sheets.push(draw.page("Cards, sheet {sheet + 1} of {groups.size}", stamp, placed))
+    sheets.push(film_sheet("Cards, sheet {sheet + 1} of {groups.size}", stamp, group))
   }
 
   sheets
+}
+
+// Prints the tiles that have these labels again.
+pub fn spares_sheet(tiles: [CardTile], labels: [Text], stamp: Str) -> Text {
+  spares = labels.map(label => {
+    tiles.first_where(tile => tile.label == label) else panic("every label is on a card")
+  })
+
+  film_sheet("Spare cards", stamp, spares)
+}
+
+fn film_sheet(title: Str, stamp: Str, tiles: [CardTile]) -> Text {
+  require tiles.size <= per_sheet
+
+  var placed = List<Html>()
+  for slot, tile in tiles {
+    x = 14 + (slot % columns) * (tile_size + 6)
+    y = 11 + (slot / columns) * (tile_size + 2)
+    placed.push(draw.place(x, y, tile_size, tile.drawing))
+  }
+
+  draw.page(title, stamp, placed)
 }

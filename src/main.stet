@@ -1,10 +1,9 @@
 // The command line: chooses the pictures, makes a puzzle or a class of them, and saves the sheets.
 import cli
 import io
-import markup
 import system
 import ./answers_sheet { answers_sheet }
-import ./card_sheets { card_sheets, card_tiles, max_sheets }
+import ./card_sheets { CardTile, card_sheets, card_tiles, max_sheets, per_sheet, spares_sheet }
 import ./class { Class, SetCount, max_sets }
 import ./draw
 import ./gallery { Subject }
@@ -12,6 +11,7 @@ import ./grid { Picture }
 import ./key_sheet { key_sheet }
 import ./maker { DecoyCount, Recipe }
 import ./mosaic { MosaicError }
+import ./spares { printed_labels, spare_labels }
 import ./split { LayerCount }
 import ./target_sheet { target_sheet }
 
@@ -26,13 +26,17 @@ data Options {
   decoys: DecoyCount = 2,  // how many cards almost fit, from 0 to 20
   sets: SetCount?,         // make a different puzzle for each of a class's tables, from 2 to 16
   seed: Int?,              // the same seed and options make the same puzzle again
+  // save only spares.svg, with this card again, such as B or 3B. Up to 6, with the puzzle's options
+  spares: List<Text>,
 }
   where pictures.is_empty() or mosaics.is_empty(), "give --picture or --mosaic, but not both",
     not (sets is some(count) and max(pictures.size, mosaics.size) > count),
-    "there are more pictures than sets"
+    "there are more pictures than sets",
+    spares.is_empty() or seed is not none, "--spare needs the --seed that's printed on the sheets",
+    spares.size <= per_sheet, "give --spare at most six times"
 
 Options is cli.Cli {
-  folder as "FOLDER", pictures as "--picture", mosaics as "--mosaic FILE"
+  folder as "FOLDER", pictures as "--picture", mosaics as "--mosaic FILE", spares as "--spare LABEL"
 }
 
 // `name` is for the sheets, which have no room for a path, and `source` is for a class's summary.
@@ -102,14 +106,21 @@ fn class_names() -> List<Text> {
     + [answers_name]
 }
 
-// Each file's name and contents, and what the summary says was made and saved.
-data Printout { files: List<(Text, Text)>, made: Text, saved: Text }
+// Each file's name and contents, and what the summary says was made and saved. `tiles` and `stamp`
+// are what's on the film, for spares to repeat.
+data Printout {
+  files: List<(Text, Text)>,
+  made: Text,
+  saved: Text,
+  tiles: List<CardTile>,
+  stamp: Text,
+}
 
 fn describe(recipe: Recipe) -> Text {
   "seed {recipe.seed}, {recipe.layers} of {recipe.layers + recipe.decoys} cards"
 }
 
-fn film_files(tiles: [Html], stamp: Str) -> List<(Text, Text)> {
+fn film_files(tiles: [CardTile], stamp: Str) -> List<(Text, Text)> {
   var files = List<(Text, Text)>()
   for index, sheet in card_sheets(tiles, stamp) { files.push((card_sheet_name(index), sheet)) }
   files
@@ -118,17 +129,19 @@ fn film_files(tiles: [Html], stamp: Str) -> List<(Text, Text)> {
 fn puzzle_printout(target: Target, recipe: Recipe) -> Printout {
   kit = maker.make(target.picture, recipe)
   stamp = "{target.name}, {describe(recipe)}"
-  var files = film_files(card_tiles(kit.puzzle), stamp)
+  tiles = card_tiles(kit.puzzle)
+  var files = film_files(tiles, stamp)
   files.push((target_name, target_sheet(kit.puzzle, stamp)))
   files.push((key_name, key_sheet(kit, stamp)))
-  Printout { files, made: "a puzzle: {stamp}", saved: files.map(file => file.0).join(", ") }
+  saved = files.map(file => file.0).join(", ")
+  Printout { files, made: "a puzzle: {stamp}", saved, tiles, stamp }
 }
 
 fn class_printout(targets: [Target], recipe: Recipe) -> Printout {
   class = Class(targets.map(target => target.picture), recipe)
   class_stamp = "{describe(recipe)} each"
   count = class.sets.size
-  var tiles = List<Html>(), papers = List<(Text, Text)>(), made = "{count} sets: {class_stamp}"
+  var tiles = List<CardTile>(), papers = List<(Text, Text)>(), made = "{count} sets: {class_stamp}"
   for index, kit in class.sets {
     set = index + 1
     stamp = "{targets[index].name}, {describe(recipe)}"
@@ -142,7 +155,7 @@ fn class_printout(targets: [Target], recipe: Recipe) -> Printout {
   film = film_files(tiles, class_stamp)
   sheets = film.size.with_noun("sheet", "sheets")
   saved = "{sheets} of film, {count} targets, {count} keys and {answers_name}"
-  Printout { files: film + papers, made, saved }
+  Printout { files: film + papers, made, saved, tiles, stamp: class_stamp }
 }
 
 type NotASheet { name: Text }
@@ -196,6 +209,38 @@ fn replace_sheets(path: Path, files: [(Text, Text)]) {
   for (name, svg) in files { folder.save(name, svg) }
 }
 
+type OtherPuzzle { name: Text }
+
+OtherPuzzle is Shown {
+  fn text(self) -> Text {
+    "{@name} is from another puzzle or class. Give the seed and options that made it, or choose another folder"
+  }
+}
+
+// Fails if the folder has a sheet that isn't one of these files. Whole sheets are compared, since
+// two mosaics can have the same stamp. Earlier spares don't count, as they're about to be replaced.
+fn check_same_run(folder: io.Folder, files: [(Text, Text)]) {
+  for name in puzzle_names() + class_names() {
+    if not holds_sheet(folder, name) { continue }
+    sheet = folder.read(name)
+    if not files.any(file => file.1.bytes == sheet) { fail OtherPuzzle { name } }
+  }
+}
+
+// Saves a sheet of spares for the run that makes `files`, and changes nothing else.
+fn save_spares(path: Path, svg: Str, files: [(Text, Text)]) {
+  folder = io.Folder.open_or_create(path)
+  _lock = folder.lock()
+  check_replaceable(folder, puzzle_names() + [spares_name])
+  check_same_run(folder, files)
+  folder.save(spares_name, svg)
+}
+
+fn print_summary(made: Str, folder: cli.File, saved: Str) {
+  Console.print("Made {made}")
+  Console.print("Saved in {folder.text()}: {saved}")
+}
+
 fn report(exit_code: u8, message: Str) -> u8 {
   io.report(exit_code, "panes: {system.unquoted_line(message)}")
 }
@@ -203,11 +248,16 @@ fn report(exit_code: u8, message: Str) -> u8 {
 fn main() -> u8 {
   // A run that's refused changes no file.
   claim before replace_sheets(_, _) { maker.make returned _ and not maker.make failed _ }
-  claim if result is 1 | 2 { replace_sheets never called }
-  claim never uses files except [files.read, replace_sheets]
+  claim before save_spares(_, _, _) { maker.make returned _ and not maker.make failed _ }
+  claim if result is 1 | 2 { replace_sheets never called and save_spares never called }
+  claim never uses files except [files.read, replace_sheets, save_spares]
 
   options = cli.read<Options>("panes") catch e { return cli.report(e) }
-  Options { layers, decoys, .. } = options
+  Options { folder, layers, decoys, .. } = options
+  labels = spare_labels(options.spares, printed_labels(options.sets, layers + decoys)) catch e {
+    return report(2, "{e}")
+  }
+
   seed = options.seed else Random.below(1_000_000)
   recipe = Recipe { layers, decoys, seed }
   targets = choose_targets(options, seed) catch e { return report(2, "{e}") }
@@ -217,8 +267,15 @@ fn main() -> u8 {
     class_printout(targets, recipe) catch e { return report(1, "{e}") }
   }
 
-  replace_sheets(options.folder.path(), printout.files) catch e { return report(3, "{e}") }
-  Console.print("Made {printout.made}")
-  Console.print("Saved in {options.folder.text()}: {printout.saved}")
+  if labels.is_empty() {
+    replace_sheets(folder.path(), printout.files) catch e { return report(3, "{e}") }
+    print_summary(printout.made, folder, printout.saved)
+  } else {
+    svg = spares_sheet(printout.tiles, labels, printout.stamp)
+    save_spares(folder.path(), svg, printout.files) catch e { return report(3, "{e}") }
+    count = labels.size.with_noun("spare card", "spare cards")
+    print_summary("{count}: {labels.join(", ")}", folder, spares_name)
+  }
+
   0
 }

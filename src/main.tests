@@ -647,3 +647,84 @@ test "a puzzle or a class removes a sheet of spares, but not a spares.svg of my 
     expect read_file("out/spares.svg") == "my own drawing\n"
   })
 }
+
+fn spares_summary(made: Str) -> CommandResult {
+  CommandResult { stdout: "Made {made}\nSaved in out: spares.svg\n" }
+}
+
+fn spare_labels_on_film() -> List<Text> { printed_tiles("spares.svg").map(tile => tile.label) }
+
+test "spares join their class's sheets, and replace any earlier spares" with scenarios {
+  class = "out --sets 8 --seed 7"
+  with_tool(() => {
+    expect run_command(class) == CommandResult {
+      stdout: "Made 8 sets: seed 7, 4 of 6 cards each\nSet 1: tulip\nSet 2: boat\nSet 3: duck\nSet 4: fish\nSet 5: heart\nSet 6: house\nSet 7: mushroom\nSet 8: rainbow\nSaved in out: 8 sheets of film, 8 targets, 8 keys and answers.svg\n",
+    }
+
+    before = saved_sheets()
+    expect run_command("{class} --spare 3B --spare 1a --spare 8F")
+      == spares_summary("3 spare cards: 3B, 1A, 8F")
+    expect spare_labels_on_film() == ["3B", "1A", "8F"]
+    expect run_command("{class} --spare 2C") == spares_summary("1 spare card: 2C")
+    expect spare_labels_on_film() == ["2C"]
+    expect saved_sheets() == before + [read_file("out/spares.svg") else ""]
+  })
+}
+
+test "in a folder with no sheets, spares are saved alone" with scenarios {
+  options =
+    "--picture duck --decoys 3 --seed 7 --spare G --spare a --spare B --spare C --spare D --spare E"
+  with_tool(() => {
+    expect run_command("out {options}") == spares_summary("6 spare cards: G, A, B, C, D, E")
+    expect spare_labels_on_film() == ["G", "A", "B", "C", "D", "E"]
+    expect run_command("new/folder {options}").exit_code == 0
+    expect read_file("new/folder/spares.svg") is some(svg) and saved_sheets() == [svg]
+  })
+}
+
+test "a wrong request for spares says why, and changes nothing" with scenarios {
+  class = "out --sets 8 --seed 7"
+  with_tool(() => {
+    expect run_command(class).exit_code == 0 and run_command("{class} --spare 2C").exit_code == 0
+    before = saved_sheets()
+    expect run_command("{class} --spare 1A --spare 9A")
+      == refusal(2, `--spare 9A: no card has the label "9A"`)
+    expect run_command("{class} --spare 3B --spare 3B")
+      == refusal(2, "--spare 3B: card 3B is asked for twice")
+    expect run_command("out --mosaic night.txt --seed 1 --spare g")
+      == refusal(2, `--spare g: no card has the label "G"`)
+    expect run_command("out --mosaic night.txt --seed 1 --spare A").exit_code == 1
+    seven = List.filled_by(7, index => "--spare {index + 1}A").join(" ")
+    for (command, reason) in [
+      ("out --picture duck --spare A", "--seed"),
+      ("{class} {seven}", "six"),
+    ] {
+      run = run_command(command)
+      expect run.exit_code == 2 and run.stdout == "" and run.stderr.lines()[0].contains(reason)
+    }
+
+    expect saved_sheets() == before
+  })
+}
+
+test "spares are refused in a folder that holds another puzzle or class" with scenarios {
+  (earlier, later) = each(
+    ("--seed 1", "--seed 9 --spare A"),
+    ("--seed 1", "--seed 1 --decoys 3 --spare A"),
+    ("--seed 1", "--seed 1 --sets 2 --spare 1A"),
+    ("--seed 1 --sets 2", "--seed 1 --spare A"),
+    ("--seed 1 --sets 2", "--seed 1 --sets 3 --spare 3A"),
+    ("--seed 1 --sets 3", "--seed 1 --sets 2 --spare 1A"),
+    ("--seed 1 --mosaic cross.txt", "--seed 1 --mosaic own.txt --spare A"),
+  )
+  with_tool(() => {
+    write_file("own.txt", "ymy\nmkm\nymy\n")
+    expect run_command("out {earlier}").exit_code == 0
+    before = saved_sheets()
+    expect run_command("out {later}") == refusal(
+      3,
+      "cards-1.svg is from another puzzle or class. Give the seed and options that made it, or choose another folder",
+    )
+    expect saved_sheets() == before
+  })
+}
