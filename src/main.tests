@@ -7,7 +7,7 @@ import server/scenarios {
 import sha256
 import ./model { Rows }
 import ./reader { Tile, handled }
-import ./viewer { is_near }
+import ./viewer { Area, Mark, is_near }
 
 fn with_tool(scene: fn()) {
   scenarios.run(
@@ -726,5 +726,61 @@ test "spares are refused in a folder that holds another puzzle or class" with sc
       "cards-1.svg is from another puzzle or class. Give the seed and options that made it, or choose another folder",
     )
     expect saved_sheets() == before
+  })
+}
+
+// Everything that's printed on a card, measured from its top left corner.
+fn marks_on_card(name: Str, label: Str) -> List<Mark> {
+  page = viewer.view(read_file("out/{name}") else panic("no sheet"))
+  edge = reader.tiles(page).first_where(tile => tile.label == label)?.edge else panic("no card")
+  page.marks.filter(mark => edge.has(mark.area.center())).map(mark => {
+    Area { left, top, right, bottom } = mark.area
+    (x, y) = (edge.left, edge.top)
+    Mark {
+      ..mark,
+      area: Area { left: left - x, top: top - y, right: right - x, bottom: bottom - y },
+    }
+  })
+}
+
+test "a spare has just the marks of the card that it replaces, in the same places" (
+  recipe: Recipe,
+  sets: SetCount?,
+  shuffle: Int,
+) with scenarios {
+  set_time_limit(120s)
+  Recipe { layers, decoys, seed } = recipe
+  class = sets.map(count => "--sets {count}") else ""
+  command = "out --layers {layers} --decoys {decoys} --seed {seed} {class}"
+  var rng = random.new(shuffle)
+  card_count = (sets else 1) * (layers + decoys)
+  lost = rng.sample(List.filled_by(card_count, at => at), 1 + rng.below(min(card_count, 6)))
+  with_tool(() => {
+    expect run_command(command).exit_code == 0
+    sheets = lost.map(at => "cards-{at / 6 + 1}.svg")
+    labels = List.filled_by(lost.size, slot => printed_tiles(sheets[slot])[lost[slot] % 6].label)
+    options = labels.map(label => "--spare {label}").join(" ")
+    expect run_command("{command} {options}").exit_code == 0
+    expect spare_labels_on_film() == labels
+    for slot, label in labels {
+      (spare, card) = (marks_on_card("spares.svg", label), marks_on_card(sheets[slot], label))
+      expect spare.size == card.size
+      for at, mark in spare {
+        expect mark.area.matches(card[at].area) and Mark { ..mark, area: card[at].area } == card[at]
+      }
+    }
+  })
+}
+
+test "a sheet of spares is a sheet of film under another heading" with scenarios {
+  (options, set) = each(("--mosaic cross.txt", ""), ("--sets 2", "1"))
+  spares = "ABCDEF".char_list().map(letter => "--spare {set}{letter}").join(" ")
+  with_tool(() => {
+    expect run_command("out {options} --seed 41").exit_code == 0
+    expect run_command("out {options} --seed 41 {spares}").exit_code == 0
+    film = read_file("out/cards-1.svg") else panic("no film")
+    heading = "Cards, sheet 1 of {if set == "" { 1 } else { 2 }}"
+    expect film.contains("seed 41,")
+    expect read_file("out/spares.svg") == film.replace(heading, "Spare cards")
   })
 }
