@@ -2,7 +2,8 @@
 import codec
 import random
 import server/scenarios {
-  CommandResult, check_concurrent, main_host, read_file, read_file_bytes, run_command, write_file,
+  CommandResult, check_all_or_nothing, check_concurrent, main_host, read_file, read_file_bytes,
+  run_command, write_file,
 }
 import sha256
 import ./model { Rows }
@@ -782,5 +783,106 @@ test "a sheet of spares is a sheet of film under another heading" with scenarios
     heading = "Cards, sheet 1 of {if set == "" { 1 } else { 2 }}"
     expect film.contains("seed 41,")
     expect read_file("out/spares.svg") == film.replace(heading, "Spare cards")
+  })
+}
+
+test "one sheet of another run is enough to refuse spares, whatever its name" with scenarios {
+  set_time_limit(120s)
+  name = each(sheet_names.list() + class_only_names.list())
+  with_tool(() => {
+    expect run_command("other --seed 2").exit_code == 0
+    expect run_command("out --sets 2 --seed 1").exit_code == 0
+    write_file("out/{name}.svg", read_file("other/key.svg") else panic("no key"))
+    before = saved_sheets()
+    run = run_command("out --sets 2 --seed 1 --spare 1A")
+    expect run.exit_code == 3 and run.stderr.contains("{name}.svg is from another")
+    expect saved_sheets() == before
+  })
+}
+
+test "spares join what's left of their run's sheets, and replace another run's spares"
+    with scenarios {
+  with_tool(() => {
+    expect run_command("other --seed 1").exit_code == 0
+    expect run_command("other --seed 1 --spare B").exit_code == 0
+    expect run_command("out --seed 2 --spare A").exit_code == 0
+    expect run_command("out --seed 1 --spare B").exit_code == 0
+    expect read_file("out/spares.svg") == read_file("other/spares.svg")
+    key = read_file("other/key.svg") else panic("no key")
+    write_file("out/key.svg", key)
+    expect run_command("out --seed 1 --spare C").exit_code == 0
+    expect spare_labels_on_film() == ["C"] and read_file("out/key.svg") == key
+  })
+}
+
+test "my own file blocks spares if it'd block a puzzle, or is named spares.svg" with scenarios {
+  set_time_limit(120s)
+  blocking = sheet_names.list() + ["spares"]
+  name = each(blocking + class_only_names.list())
+  with_tool(() => {
+    expect run_command("out --sets 2 --seed 1").exit_code == 0
+    write_file("out/{name}.svg", "my own drawing\n")
+    before = saved_sheets()
+    run = run_command("out --sets 2 --seed 1 --spare 2A")
+    if blocking.has(name) {
+      expect saved_sheets() == before
+      expect run
+        == refusal(3, "{name}.svg isn't a puzzle's sheet. Move it, or choose another folder")
+    } else {
+      expect run.exit_code == 0
+      expect saved_sheets() == before + [read_file("out/spares.svg") else ""]
+    }
+  })
+}
+
+test "a file that can't be read, and may be another run's sheet, blocks a run with or without spares"
+    with scenarios {
+  (name, options) = each(("key-3.svg", "--spare A"), ("spares.svg", ""))
+  with_tool(() => {
+    expect run_command("out --seed 1").exit_code == 0
+    write_file("out/{name}", saved_sheets()[0])
+    before = saved_sheets()
+    main_host().edit_disk(disk => { disk.denied = ["out/{name}"] })
+    run = run_command("out --seed 1 {options}")
+    expect run.exit_code == 3 and run.stderr.contains(name)
+    expect saved_sheets() == before
+  })
+}
+
+test "a kill, a power cut or a failing disk leaves the earlier spares or the new ones"
+    with scenarios {
+  set_time_limit(120s)
+  command = "out --mosaic cross.txt --seed 1"
+  with_tool(() => {
+    expect run_command(command).exit_code == 0 and run_command("{command} --spare A").exit_code == 0
+    check_all_or_nothing("{command} --spare B --spare C")
+  })
+}
+
+test "a kill, a power cut or a failing disk never leaves spares beside another run's sheets"
+    with scenarios {
+  set_time_limit(120s)
+  with_tool(() => {
+    command = "out --mosaic cross.txt --seed 2"
+    expect run_command(command).exit_code == 0
+    later = saved_sheets()
+    expect run_command("out --mosaic cross.txt --seed 1").exit_code == 0
+    expect run_command("out --mosaic cross.txt --seed 1 --spare A").exit_code == 0
+    earlier = saved_sheets()
+    run = simulate(() => run_command(command))
+    left = saved_sheets()
+    expect left.all(svg => earlier.has(svg)) or left.all(svg => later.has(svg))
+    if run.exit_code == 0 { expect left == later }
+  })
+}
+
+test "spares and another run into one folder act as if one came after the other" with scenarios {
+  set_time_limit(120s)
+  spares = "out --mosaic cross.txt --seed 1 --spare A"
+  other = "out --mosaic cross.txt {each("--seed 2", "--seed 1", "--seed 1 --spare B")}"
+  (first, second) = each((spares, other), (other, spares))
+  with_tool(() => {
+    expect run_command("out --mosaic cross.txt --seed 1").exit_code == 0
+    check_concurrent(first, second)
   })
 }

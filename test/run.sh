@@ -30,6 +30,13 @@ test "$(cat class/cards-*.svg | grep -c '>Card [0-9]*[A-Z]<')" = 416
 "$PROGRAM" class --sets 16 --mosaic busy.txt --layers 6 --decoys 20 --seed 1
 test "$(ls class | wc -l)" -eq 103
 
+# The most spares, which have to be checked against every sheet of that class.
+cksum class/* > before.txt
+"$PROGRAM" class --sets 16 --mosaic busy.txt --layers 6 --decoys 20 --seed 1 \
+  --spare 16z --spare 1A --spare 10M --spare 1Z --spare 16A --spare 9B
+test "$(grep -o '>Card [0-9]*[A-Z]<' class/spares.svg | tr -d '>Card <\n')" = 16Z1A10M1Z16A9B
+cksum class/* | grep -v spares.svg | cmp - before.txt
+
 # A pipe or a link is never a sheet, so it stays if its name isn't needed, and blocks a run if it is.
 rm class/key-3.svg class/key-4.svg
 mkfifo class/key-3.svg
