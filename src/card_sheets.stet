@@ -31,6 +31,12 @@ pub fn card_sheets(tiles: [CardTile], stamp: Str) -> List<Text> {
 
 // Prints the tiles that have these labels again.
 pub fn spares_sheet(tiles: [CardTile], labels: [Text], stamp: Str) -> Text {
+  claim any film_sheet(_, _, spares) returned svg {
+    svg == result
+      and spares.map(spare => spare.label) == labels
+      and every spare in spares { tiles.has(spare) }
+  }
+
   spares = labels.map(label => {
     tiles.first_where(tile => tile.label == label) else panic("every label is on a card")
   })

@@ -229,6 +229,19 @@ fn check_same_run(folder: io.Folder, files: [(Text, Text)]) {
 
 // Saves a sheet of spares for the run that makes `files`, and changes nothing else.
 fn save_spares(path: Path, svg: Str, files: [(Text, Text)]) {
+  claim before io.Folder.save(_, name) {
+    name == spares_name
+      and any check_replaceable(_, checked) returned _ { checked.has(name) }
+      and any check_same_run(_, compared) returned _ { compared == files }
+  }
+
+  claim never uses files except [
+    files.read,
+    io.Folder.open_or_create,
+    io.Folder.lock,
+    io.Folder.save,
+  ]
+
   folder = io.Folder.open_or_create(path)
   _lock = folder.lock()
   check_replaceable(folder, puzzle_names() + [spares_name])
@@ -251,6 +264,11 @@ fn main() -> u8 {
   claim before save_spares(_, _, _) { maker.make returned _ and not maker.make failed _ }
   claim if result is 1 | 2 { replace_sheets never called and save_spares never called }
   claim never uses files except [files.read, replace_sheets, save_spares]
+
+  // Asking for spares never costs the sheets that are there.
+  claim before replace_sheets(_, _) {
+    any cli.read<Options> returned given { given.spares.is_empty() }
+  }
 
   options = cli.read<Options>("panes") catch e { return cli.report(e) }
   Options { folder, layers, decoys, .. } = options

@@ -22,6 +22,10 @@ pub fn printed_labels(sets: SetCount?, cards: Size) -> List<Text> {
 
 // Returns the labels as they're printed, in the order given.
 pub fn spare_labels(given: [Text], printed: [Text]) -> List<Text> {
+  spec wanted = given.map(typed => typed.upper_ascii())
+  claim if succeeds { result == wanted }
+  claim succeeds == every at, label in wanted { printed.has(label) and not wanted[..at].has(label) }
+
   var labels = List<Text>()
   for typed in given {
     label = typed.upper_ascii()
