@@ -33,8 +33,9 @@ It exits with 1 if it can't make that puzzle from the picture, 2 for a wrong opt
 if it can't save the sheets. If it saves them but can't print its summary, it exits with 101, or 141
 for a closed pipe.
 
-The sheets replace all those of an earlier puzzle or class. Nothing is saved if a file of your own in
-the folder has a name that the run needs, or is named cards-1.svg to cards-5.svg, target.svg or key.svg.
+The sheets replace all those of an earlier puzzle or class, and its spares. Nothing is saved if a file
+of your own in the folder has a name that the run needs, or is named cards-1.svg to cards-5.svg,
+target.svg or key.svg.
 
 ## A whole class
 
@@ -58,6 +59,22 @@ were. The last sheet of film that you printed may now have new cards in its empt
 
 If a set can't be made, or made different enough, the run names it, exits with 1 and changes nothing.
 That can happen with a tiny, dark or nearly blank mosaic.
+
+## Spares for lost cards
+
+Run the command that made the puzzle or class again, with its `--seed`, and with `--spare` for each of
+up to six cards. A label is what follows "Card" on the film, in either case:
+
+    tmp/panes tmp/class --sets 8 --seed 7 --spare 3B --spare 1A --spare 8F
+    tmp/panes tmp/duck --picture duck --layers 3 --decoys 3 --seed 7 --spare b
+
+It saves one sheet of film, spares.svg, with those cards in that order. Print it at the same scale as
+the first cards. It replaces any earlier spares, and the other sheets stay as they are.
+
+A missing `--seed`, a label that no card has, the same card twice or a seventh spare exits with 2. If
+the folder has a sheet that this command doesn't make, it exits with 3, since the spares would be for
+another puzzle. Neither changes anything. A new or empty folder works too, but has nothing to show up a
+mistyped seed or option.
 
 ## How sure it is
 
@@ -85,6 +102,14 @@ That can happen with a tiny, dark or nearly blank mosaic.
 - No file is removed or saved until its name has passed the check for files of your own. Telling a
   sheet from another file is only tested.
 
+**Proved,** of spares:
+- Labels are accepted just when each is on the list of labels and none is repeated, whatever its case.
+  That the list has the labels on the film is only tested.
+- The sheet is given the drawings that have those labels, in that order. That they're the ones on the
+  film, and where they land, is only tested.
+- A run with `--spare` removes no file and saves none but spares.svg, and only once the folder has passed
+  the check for another run's sheets. That the check finds them is only tested.
+
 The proofs don't say that a puzzle is found. One that failed its check would stop the program with
 nothing saved.
 
@@ -106,9 +131,13 @@ nothing saved.
   has as much ink as the card that it imitates, and no two decoys look alike.
 - The answer's cards take turns at being imitated, while they have decoys left. On pictures of up to 4
   cells a side, each choice is compared with a list of every possible decoy.
+- A spare has just the marks of the card that it replaces, in the same places, for random cards of
+  random puzzles and classes from the gallery. A full sheet of spares differs from the sheet of film
+  with those cards only in its heading.
+- Two puzzles and a class have the same sheets, byte for byte, as before there were spares.
 - A file that isn't a sheet is never lost, and a run that one blocks changes nothing.
 - A run removes all of an earlier run's sheets. A failed save, a kill, a power cut, or two runs at once,
   never leaves the sheets of two runs in one folder. A save that's cut short may leave some sheets
-  missing.
+  missing. Saving spares leaves the earlier spares or the new ones, whole.
 
 It hasn't been tried on real film, where the shades will depend on the printer.
