@@ -83,35 +83,38 @@ mistyped seed or option.
 - No other selection of cards does, of any size, however they're turned and flipped. So each card of
   the answer is needed.
 
-**Proved,** of each puzzle that's handed to the drawing code:
-- That check is right. Its search finds every stack that matches and no others, though it skips poses
-  that show a wrong ink, and no puzzle can be built without passing it.
-- The check covers what hands can do. Take any of the cards, give each any series of quarter turns and
-  flips, and pile them edge to edge in any order: if the pile shows the target, it has just the answer's
-  cards. In the answer's poses, those cards show it in every order (src/pile.stet).
+**Proved,** of each puzzle before it's drawn:
+- That check is right: it finds every stack that matches and no others, and every puzzle has passed it.
+- The check covers what hands can do. Turn and flip any of the cards as often as you like, and pile them
+  edge to edge in any order: if the pile shows the target, it has just the answer's cards. Turned and
+  flipped as in the answer, those cards show it in every order (src/pile.stet).
 - In the mixing table a film adds its own ink and removes none, so stacking order never changes a color.
-- The puzzle has the picture, and the numbers of answer cards and decoys, that were asked for. Reading
-  the options and the mosaic, and choosing each set's picture, is only tested.
-- Every decoy has a pose in which, in place of one of the answer's cards, it gets just one or two cells
-  wrong (src/kit.stet).
-- In a class, no turn or flip makes a card look like one of a later set, and no answer has letters
-  that the earlier sets used more often than some other choice (src/class.stet).
-- A picture is refused for too little ink just when it has fewer inks than layers, never for too few
-  decoys if none were asked for, and never as a copy if there's no earlier set. A run that exits with 1
-  or 2 changes no file.
-- No file is removed or saved until its name has passed the check for files of your own. Telling a
-  sheet from another file is only tested.
+- The puzzle has the picture, and the numbers of answer cards and decoys, that were asked for.
+- Every decoy can be laid in place of one of the answer's cards so that just one or two cells are wrong
+  (src/kit.stet).
+- In a class, no two sets share a card, however it's turned or flipped, and no choice of letters is the
+  answer again until all have been used (src/class.stet).
 
-**Proved,** of spares:
-- Labels are accepted just when each is on the list of labels and none is repeated, whatever its case.
-  That the list has the labels on the film is only tested.
-- The sheet is given the drawings that have those labels, in that order. That they're the ones on the
-  film, and where they land, is only tested.
-- A run with `--spare` removes no file and saves none but spares.svg, and only once the folder has passed
-  the check for another run's sheets. That the check finds them is only tested.
+**Proved,** of refusals and your files:
+- A picture is refused for too little ink just when it has fewer inked cells than there are layers,
+  counting red, green and blue twice and black three times. For a single puzzle with no decoys, no other
+  picture is refused.
+- A run that exits with 1 or 2 changes no file.
+- No file is removed or saved until its name has passed the check for files of your own.
+- A run with `--spare` removes no file and saves only spares.svg, and only after the folder has passed
+  the check for another run's sheets.
 
-The proofs don't say that a puzzle is found. One that failed its check would stop the program with
-nothing saved.
+**Proved,** of two steps in making spares:
+- A label, in either case, is refused just when it's repeated or isn't on the program's list of labels.
+- Looking up the labels gives a card with each one, in the order given.
+
+**The proofs leave out** these jobs, which are only tested:
+- Reading the options and the mosaic, choosing each set's picture, and drawing the sheets.
+- The two checks of the folder. It's proved that they're run, but not that they spot your own files or
+  another run's sheets. A sheet that you've edited may still count as a sheet, and be replaced.
+- The rest of making spares: listing the labels, and taking them from the command to the saved sheet.
+  So it's only tested that a spare is exactly the card that it replaces.
+- Finding a puzzle at all. One that failed its check would stop the program with nothing saved.
 
 **Only tested:**
 - Puzzles are found, and pass the check: for the gallery, for random mosaics of 5 to 32 cells a side,
