@@ -22,8 +22,8 @@
     cards they replace.
 11. A spare is exactly the card that it replaces, with the same cells, label and size, printed the
     same way up.
-12. Without `--spare`, the same seed and options make the same sheets and summary as they did before
-    there were spares.
+12. The same seed and options make the same sheets as in earlier versions, byte for byte, spares
+    included. Without `--spare`, they print the same summary too.
 
 ## Other rules
 - An ink on top of itself is no darker in the table. Real film does darken a little, so the answer

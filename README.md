@@ -137,7 +137,7 @@ mistyped seed or option.
 - A spare has just the marks of the card that it replaces, in the same places, for random cards of
   random puzzles and classes from the gallery. A full sheet of spares differs from the sheet of film
   with those cards only in its heading.
-- Two puzzles and a class have the same sheets, byte for byte, as before there were spares.
+- Three puzzles, a class and two sheets of spares are the same, byte for byte, as in earlier versions.
 - A file that isn't a sheet is never lost, and a run that one blocks changes nothing.
 - A run removes all of an earlier run's sheets. A failed save, a kill, a power cut, or two runs at once,
   never leaves the sheets of two runs in one folder. A save that's cut short may leave some sheets

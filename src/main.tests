@@ -18,6 +18,10 @@ fn with_tool(scene: fn()) {
       ("cross.txt", "cmc\nmkm\ncmc\n"),
       ("typo.txt", "rg\nbx\n"),
       ("night.txt", "kk\nkk\n"),
+      (
+        "sky.txt",
+        "kkkkkkkk\nkkykkkkk\nkkkkkkyk\nkkkkkkkk\nkykkkkkk\nkkkkkkkk\nkkkkykkk\nkkkkkkkk\n",
+      ),
       ("out/plan.txt", "Monday"),
     ],
     scene,
@@ -614,7 +618,7 @@ test "a class and another run into one folder act as if one came after the other
 }
 
 // Spares are made from the seed alone, so they only fit cards that are already cut out while this
-// holds. The digests are of sheets that were saved before there were spares.
+// holds. The digests are of sheets that earlier versions saved.
 test "the same seed and options still make the same sheets, byte for byte" with scenarios {
   (options, digest) = each(
     (
@@ -628,6 +632,18 @@ test "the same seed and options still make the same sheets, byte for byte" with 
     (
       "--sets 3 --decoys 3 --seed 7",
       "757449f1f8eb1c6889bce65a2d6a6b842d7a9d69b97b4615a45b2e7fcfadc758",
+    ),
+    (
+      "--mosaic sky.txt --decoys 6 --seed 1",
+      "234cd0a27b025cfc9432dd944dfbffe48f26dd9ea36fbe338250770fcd31ca14",
+    ),
+    (
+      "--mosaic cross.txt --layers 3 --seed -1 --spare e --spare A",
+      "89ea6d41ccd5e75d1d6bcc4ebefc966ee7c2d58d5086cad79cf819d96817a78e",
+    ),
+    (
+      "--sets 3 --decoys 3 --seed 7 --spare 3G --spare 1A --spare 2C",
+      "aa88e56cfb85458d9b0a486ac5ca3150c14704f6f6cf43940071f981f49920ac",
     ),
   )
   with_tool(() => {
