@@ -902,3 +902,24 @@ test "spares and another run into one folder act as if one came after the other"
     check_concurrent(first, second)
   })
 }
+
+test "the summary shows up a spare that's from the wrong picture" with scenarios {
+  with_tool(() => {
+    expect run_command("out --sets 8 --seed 7 --picture duck --picture fish --spare 2B")
+      == spares_summary("1 spare card: 2B (fish)")
+    expect run_command("new --sets 8 --seed 7 --spare 2B")
+      == CommandResult { stdout: "Made 1 spare card: 2B (boat)\nSaved in new: spares.svg\n" }
+  })
+}
+
+test "a spare's mosaic is named by its path, as it was typed" with scenarios {
+  class = "out --sets 3 --mosaic hut.txt --mosaic art/flag.txt --layers 3 --decoys 1 --seed 5"
+  with_tool(() => {
+    write_file("hut.txt", "ccrcc\ncrrrc\nrrrrr\ncybyc\nggggg\n")
+    write_file("art/flag.txt", "kyyyc\nkyrrc\nkyyyc\nkcccc\nggggg\n")
+    expect run_command("{class} --spare 3a --spare 2D")
+      == spares_summary("2 spare cards: 3A (hut.txt), 2D (art/flag.txt)")
+    expect run_command("out --mosaic hut.txt --mosaic ./art//flag.txt --seed 5 --spare b")
+      == spares_summary("1 spare card: B (./art//flag.txt)")
+  })
+}
