@@ -342,16 +342,19 @@ fn expect_cut_cards_to_line_up() {
   }
 }
 
+fn mosaic_letters(rows: Rows) -> List<u8> {
+  rows.map(row => row.map(bits => ".cmbygrk"[bits]) + ['\n']).flatten()
+}
+
 test "for a mosaic of any size, the cut cards line up and the key makes that mosaic"
     with scenarios {
   set_time_limit(120s)
   side = each(2..=32)
   var rng = random.new(side)
   rows = model.square(side, List.filled_by(side * side, _ => u8(rng.below(8))))
-  letters = rows.map(row => row.map(bits => ".cmbygrk"[bits]) + ['\n']).flatten()
   layers = 3 + (side - 2) % 4
   with_tool(() => {
-    write_file("own.txt", letters)
+    write_file("own.txt", mosaic_letters(rows))
     expect run_command("out --mosaic own.txt --layers {layers} --decoys 2 --seed 1").exit_code == 0
     expect printed_tiles("target.svg")[0].rows == rows
     expect_cut_cards_to_line_up()
@@ -921,5 +924,48 @@ test "a spare's mosaic is named by its path, as it was typed" with scenarios {
       == spares_summary("2 spare cards: 3A (hut.txt), 2D (art/flag.txt)")
     expect run_command("out --mosaic hut.txt --mosaic ./art//flag.txt --seed 5 --spare b")
       == spares_summary("1 spare card: B (./art//flag.txt)")
+  })
+}
+
+// Returns the label and the picture that a summary gives for each spare.
+fn named_spares(summary: Str) -> List<(Text, Text)> {
+  listed = summary.lines()[0].cut_text(": ").1 else panic("no spares")
+  listed.split_text(", ").map(spare => {
+    (label, some(rest)) = spare.cut_text(" (") else panic("a spare's picture isn't named")
+    (copy label, copy rest.trim_suffix(")"))
+  })
+}
+
+test "with the rest of its set, each spare makes the picture that the summary names" (
+  subjects: List<Subject>,
+  are_mosaics: Bool,
+  sets: SetCount?,
+  seed: Int,
+) with scenarios {
+  set_time_limit(120s)
+  var pictures = Map.of(Subject.all, it => (copy it.name, model.picture_rows(it.picture())))
+  var options = "--seed {seed} {sets.map(count => "--sets {count}") else ""}"
+  var rng = random.new(seed)
+  lost = rng.sample(printed_labels(sets, 6), 1 + rng.below(6))
+  with_tool(() => {
+    for index, subject in subjects.first_items(sets else 3) {
+      path = "art/{index}.txt"
+      pictures[path] = model.picture_rows(subject.picture())
+      write_file(path, mosaic_letters(pictures[path]))
+      options.add(if are_mosaics { " --mosaic {path}" } else { " --picture {subject.name}" })
+    }
+
+    expect run_command("out {options}").exit_code == 0
+    run = run_command("out {options} {lost.map(label => "--spare {label}").join(" ")}")
+    named = named_spares(run.stdout)
+    expect named.map(spare => spare.0) == lost
+    (film, spares) = (printed_cards(), printed_tiles("spares.svg"))
+    for slot, (label, picture) in named {
+      set = label[..label.size - 1].to_int()
+      var cards = set.map(number => cards_of_set(film, number)) else copy film
+      cards[label] = spares[slot]
+      key = printed_tiles(set.map(number => "key-{number}.svg") else "key.svg")
+      _ = lay_cards(cards, pictures[picture], key, 4, 2)
+    }
   })
 }
