@@ -24,6 +24,7 @@
     same way up.
 12. The same seed and options make the same sheets as in earlier versions, byte for byte, spares
     included. Without `--spare`, they print the same summary too.
+13. The picture named for a spare is the one that its card was made from.
 
 ## Other rules
 - An ink on top of itself is no darker in the table. Real film does darken a little, so the answer
@@ -46,8 +47,8 @@
   Cards with different numbers of cells never count as alike, since their printed grids differ.
 - Set 1 is the puzzle that a run without `--sets` makes from the same picture, options and seed.
 - Without `--sets`, a repeated `--picture` or `--mosaic` means its last value.
-- A sheet calls every mosaic "own mosaic". A class's summary, and its message about a mistake in a
-  mosaic, give the path.
+- A sheet calls every mosaic "own mosaic". The summary of a class or of spares, and a class's message
+  about a mistake in a mosaic, give the path.
 - Saving a puzzle or a class first removes every sheet named cards-1.svg to cards-70.svg, target.svg,
   key.svg, target-1.svg to target-16.svg, key-1.svg to key-16.svg, answers.svg or spares.svg. A sheet
   is known by its opening tag, so one that you renamed to such a name goes too. A failed save doesn't

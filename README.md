@@ -76,6 +76,14 @@ the folder has a sheet that this command doesn't make, it exits with 3, since th
 another puzzle. Neither changes anything. A new or empty folder works too, but has nothing to show up a
 mistyped seed or option.
 
+**Before you print, check the picture** that the summary gives for each spare against that table's
+target. A mosaic is given by its path, as you typed it:
+
+    Made 3 spare cards: 3B (duck), 1A (tulip), 8F (rainbow)
+
+A wrong seed or option can also make another card of the right picture, so check as well that the
+sheet's top right corner reads the same as on the first sheets.
+
 ## How sure it is
 
 **Checked on every run,** for each set, before anything is saved:
@@ -137,6 +145,8 @@ mistyped seed or option.
 - A spare has just the marks of the card that it replaces, in the same places, for random cards of
   random puzzles and classes from the gallery. A full sheet of spares differs from the sheet of film
   with those cards only in its heading.
+- With the rest of its set, a spare makes the picture that the summary names for it, for random puzzles
+  and classes from the gallery and from mosaics.
 - Three puzzles, a class and two sheets of spares are the same, byte for byte, as in earlier versions.
 - A file that isn't a sheet is never lost, and a run that one blocks changes nothing.
 - A run removes all of an earlier run's sheets. A failed save, a kill, a power cut, or two runs at once,

@@ -9,13 +9,14 @@ pub const per_sheet = 6
 // Enough for a card of each letter in so many puzzles.
 pub fn max_sheets(puzzles: Int) -> Int { (26 * puzzles).ceil_div(per_sheet) }
 
-pub data CardTile { label: Text, drawing: Html }
+// `source` names the picture that the card was made from. It isn't drawn.
+pub data CardTile { label: Text, source: Text, drawing: Html }
 
-pub fn card_tiles(puzzle: Puzzle, set: Int? = none) -> List<CardTile> {
+pub fn card_tiles(puzzle: Puzzle, source: Str, set: Int? = none) -> List<CardTile> {
   cards = puzzle.deck.cards
   List.filled_by(cards.size, card => {
     label = draw.label(set, card)
-    CardTile { label, drawing: draw.card_tile(cards[card], label, :upright) }
+    CardTile { label, source, drawing: draw.card_tile(cards[card], label, :upright) }
   })
 }
 
@@ -29,10 +30,11 @@ pub fn card_sheets(tiles: [CardTile], stamp: Str) -> List<Text> {
   sheets
 }
 
-// Prints the tiles that have these labels again.
-pub fn spares_sheet(tiles: [CardTile], labels: [Text], stamp: Str) -> Text {
+// Prints the tiles that have these labels again. Returns the sheet, and the tiles that are on it.
+pub fn spares_sheet(tiles: [CardTile], labels: [Text], stamp: Str) -> (Text, List<CardTile>) {
   claim any film_sheet(_, _, spares) returned svg {
-    svg == result
+    svg == result.0
+      and spares == result.1
       and spares.map(spare => spare.label) == labels
       and every spare in spares { tiles.has(spare) }
   }
@@ -41,7 +43,7 @@ pub fn spares_sheet(tiles: [CardTile], labels: [Text], stamp: Str) -> Text {
     tiles.first_where(tile => tile.label == label) else panic("every label is on a card")
   })
 
-  film_sheet("Spare cards", stamp, spares)
+  (film_sheet("Spare cards", stamp, spares), spares)
 }
 
 fn film_sheet(title: Str, stamp: Str, tiles: [CardTile]) -> Text {

@@ -39,7 +39,8 @@ Options is cli.Cli {
   folder as "FOLDER", pictures as "--picture", mosaics as "--mosaic FILE", spares as "--spare LABEL"
 }
 
-// `name` is for the sheets, which have no room for a path, and `source` is for a class's summary.
+// `name` is for the sheets, which have no room for a path, and `source` is for the summary of a
+// class or of spares.
 data Target { picture: Picture, name: Text, source: Text }
 
 fn gallery_target(subject: Subject) -> Target {
@@ -129,7 +130,7 @@ fn film_files(tiles: [CardTile], stamp: Str) -> List<(Text, Text)> {
 fn puzzle_printout(target: Target, recipe: Recipe) -> Printout {
   kit = maker.make(target.picture, recipe)
   stamp = "{target.name}, {describe(recipe)}"
-  tiles = card_tiles(kit.puzzle)
+  tiles = card_tiles(kit.puzzle, target.source)
   var files = film_files(tiles, stamp)
   files.push((target_name, target_sheet(kit.puzzle, stamp)))
   files.push((key_name, key_sheet(kit, stamp)))
@@ -145,7 +146,7 @@ fn class_printout(targets: [Target], recipe: Recipe) -> Printout {
   for index, kit in class.sets {
     set = index + 1
     stamp = "{targets[index].name}, {describe(recipe)}"
-    tiles.append(card_tiles(kit.puzzle, set))
+    tiles.append(card_tiles(kit.puzzle, targets[index].source, set))
     papers.push((set_target_name(index), target_sheet(kit.puzzle, stamp, set)))
     papers.push((set_key_name(index), key_sheet(kit, stamp, set)))
     made.add("\nSet {set}: {targets[index].source}")
@@ -289,10 +290,11 @@ fn main() -> u8 {
     replace_sheets(folder.path(), printout.files) catch e { return report(3, "{e}") }
     print_summary(printout.made, folder, printout.saved)
   } else {
-    svg = spares_sheet(printout.tiles, labels, printout.stamp)
+    (svg, spares) = spares_sheet(printout.tiles, labels, printout.stamp)
     save_spares(folder.path(), svg, printout.files) catch e { return report(3, "{e}") }
-    count = labels.size.with_noun("spare card", "spare cards")
-    print_summary("{count}: {labels.join(", ")}", folder, spares_name)
+    count = spares.size.with_noun("spare card", "spare cards")
+    named = spares.map(spare => "{spare.label} ({spare.source})")
+    print_summary("{count}: {named.join(", ")}", folder, spares_name)
   }
 
   0

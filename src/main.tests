@@ -683,9 +683,9 @@ test "spares join their class's sheets, and replace any earlier spares" with sce
 
     before = saved_sheets()
     expect run_command("{class} --spare 3B --spare 1a --spare 8F")
-      == spares_summary("3 spare cards: 3B, 1A, 8F")
+      == spares_summary("3 spare cards: 3B (duck), 1A (tulip), 8F (rainbow)")
     expect spare_labels_on_film() == ["3B", "1A", "8F"]
-    expect run_command("{class} --spare 2C") == spares_summary("1 spare card: 2C")
+    expect run_command("{class} --spare 2C") == spares_summary("1 spare card: 2C (boat)")
     expect spare_labels_on_film() == ["2C"]
     expect saved_sheets() == before + [read_file("out/spares.svg") else ""]
   })
@@ -695,7 +695,8 @@ test "in a folder with no sheets, spares are saved alone" with scenarios {
   options =
     "--picture duck --decoys 3 --seed 7 --spare G --spare a --spare B --spare C --spare D --spare E"
   with_tool(() => {
-    expect run_command("out {options}") == spares_summary("6 spare cards: G, A, B, C, D, E")
+    expect run_command("out {options}")
+      == spares_summary("6 spare cards: G (duck), A (duck), B (duck), C (duck), D (duck), E (duck)")
     expect spare_labels_on_film() == ["G", "A", "B", "C", "D", "E"]
     expect run_command("new/folder {options}").exit_code == 0
     expect read_file("new/folder/spares.svg") is some(svg) and saved_sheets() == [svg]
