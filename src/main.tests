@@ -970,3 +970,21 @@ test "with the rest of its set, each spare makes the picture that the summary na
     }
   })
 }
+
+const xml_declaration = "<?xml version=\"1.0\" encoding=\"UTF-8\"?>\n"
+
+fn left_warning(name: Str) -> Text { "panes: left {name}, which isn't one of this run's sheets\n" }
+
+test "an old sheet that a drawing program has saved again is kept, with a warning" with scenarios {
+  with_tool(() => {
+    expect run_command("out --sets 8 --seed 1").exit_code == 0
+    edited = xml_declaration + (read_file("out/cards-7.svg") else panic("no film"))
+    write_file("out/cards-7.svg", edited)
+    expect run_command("out --sets 4 --seed 2") == CommandResult {
+      stdout: "Made 4 sets: seed 2, 4 of 6 cards each\nSet 1: fish\nSet 2: heart\nSet 3: house\nSet 4: mushroom\nSaved in out: 4 sheets of film, 4 targets, 4 keys and answers.svg\n",
+      stderr: left_warning("cards-7.svg"),
+    }
+
+    expect read_file("out/cards-7.svg") == edited
+  })
+}
