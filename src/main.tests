@@ -1,5 +1,6 @@
 // These tests run the real main on a simulated machine.
 import codec
+import file_details
 import random
 import server/scenarios {
   CommandResult, check_all_or_nothing, check_concurrent, main_host, read_file, read_file_bytes,
@@ -986,5 +987,81 @@ test "an old sheet that a drawing program has saved again is kept, with a warnin
     }
 
     expect read_file("out/cards-7.svg") == edited
+  })
+}
+
+type Thing = old_sheet | resaved_sheet | drawing | empty_file | folder | link | broken_link
+
+fn put(thing: Thing, name: Str, sheet: Str) {
+  match thing {
+    :old_sheet => write_file("out/{name}", sheet)
+    :resaved_sheet => write_file("out/{name}", xml_declaration + sheet)
+    :drawing => write_file("out/{name}", "my own drawing\n")
+    :empty_file => write_file("out/{name}", "")
+    :folder => write_file("out/{name}/inside.txt", "")
+    :link => main_host().run_function(() => file_details.make_symlink("plan.txt", "out/{name}"))
+    :broken_link => main_host().run_function(() => file_details.make_symlink("gone", "out/{name}"))
+  }
+}
+
+fn names_in(folder: Str) -> List<Text> {
+  main_host().run_function(() => io.list_names("./{folder}"))
+}
+
+test "after a save, whatever has a sheet's name is this run's sheet, or has a warning" (
+  things: List<Thing>,
+  sets: SetCount?,
+  shuffle: Int,
+) with scenarios {
+  set_time_limit(120s)
+  options = "--layers 3 --decoys 0 --seed 2 {sets.map(count => "--sets {count}") else ""}"
+  possible = any_run_names().map(name => "{name}.svg")
+  var names = possible + ["cards-0.svg", "cards-71.svg", "key-07.svg", "target-17.svg", "key-3.pdf"]
+  var rng = random.new(shuffle)
+  rng.shuffle(edit names)
+  with_tool(() => {
+    alone = run_command("new {options}")
+    own = names_in("new")
+    sheet = read_file("new/cards-1.svg") else panic("no film")
+    blocking = own + sheet_names.map(name => "{name}.svg")
+    var is_blocked = false
+    for index, thing in things.first_items(names.size) {
+      put(thing, names[index], sheet)
+      if thing != :old_sheet and blocking.has(names[index]) { is_blocked = true }
+    }
+
+    before = names_in("out")
+    run = run_command("out {options}")
+    expect run.exit_code == if is_blocked { 3 } else { 0 }
+    if run.exit_code == 0 {
+      left = names_in("out").filter(name => possible.has(name) and not own.has(name))
+      warnings = run.stderr.lines().map(line => "{line}\n")
+      expect warnings.sorted() == left.map(left_warning).sorted()
+      expect run.stdout == alone.stdout.replace("in new:", "in out:")
+    } else {
+      [blocker] = run.stderr.lines() else panic("a warning without a save")
+      expect not blocker.contains("left ") and names_in("out") == before
+    }
+  })
+}
+
+test "every name that a sheet can have gets its warning, but not with spares" with scenarios {
+  names = any_run_names().filter(name => not sheet_names.has(name)).map(name => "{name}.svg")
+  with_tool(() => {
+    for name in names.filter(name => name != "spares.svg") { put(:drawing, name, "") }
+    expect run_command("out --seed 7 --spare A") == spares_summary("1 spare card: A (tulip)")
+    put(:drawing, "spares.svg", "")
+    run = run_command("out --seed 7")
+    expect run.exit_code == 0 and run.stderr == names.map(left_warning).join("")
+  })
+}
+
+test "a disk that fails at any step gives the warning only if the save succeeds" with scenarios {
+  step = each(0..30)
+  with_tool(() => {
+    put(:drawing, "answers.svg", "")
+    main_host().edit_disk(disk => { disk.failing_changes = [step] })
+    run = run_command("out --seed 1")
+    expect run.stderr.contains(left_warning("answers.svg")) == (run.exit_code == 0)
   })
 }
