@@ -56,6 +56,7 @@
 - Anything but a sheet, even a link or a folder, refuses any run if it's named cards-1.svg to
   cards-5.svg, target.svg or key.svg, or if the run needs its name. Spares need only spares.svg.
   Otherwise it's left alone. A run that's refused changes nothing.
+- Warnings come before the summary, and even if it can't be printed.
 - A file that can't be read refuses any run if a sheet could have its name, since it may be one.
 - Spares join a folder only if each sheet there is, byte for byte, one that the command makes without
   `--spare`. Some may be missing. Earlier spares are replaced whichever puzzle they were for.

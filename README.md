@@ -35,7 +35,13 @@ for a closed pipe.
 
 The sheets replace all those of an earlier puzzle or class, and its spares. Nothing is saved if a file
 of your own in the folder has a name that the run needs, or is named cards-1.svg to cards-5.svg,
-target.svg or key.svg.
+target.svg or key.svg. Under any other name that a sheet can have, your file, folder or link stays, and
+a warning tells you, so that you don't print it with the rest:
+
+    panes: left cards-7.svg, which isn't one of this run's sheets
+
+Warnings go to standard error after a puzzle or class is saved, and the exit code is still 0. There are
+none with `--spare`.
 
 ## A whole class
 
@@ -149,6 +155,7 @@ sheet's top right corner reads the same as on the first sheets.
   and classes from the gallery and from mosaics.
 - Three puzzles, a class and two sheets of spares are the same, byte for byte, as in earlier versions.
 - A file that isn't a sheet is never lost, and a run that one blocks changes nothing.
+- After a save, whatever else has a sheet's name gets a warning, and nothing else does.
 - A run removes all of an earlier run's sheets. A failed save, a kill, a power cut, or two runs at once,
   never leaves the sheets of two runs in one folder. A save that's cut short may leave some sheets
   missing. Saving spares leaves the earlier spares or the new ones, whole.

@@ -181,7 +181,8 @@ fn holds_sheet(folder: io.Folder, name: Str) -> Bool {
 }
 
 // An earlier run's sheets all go first, so that not even a failure leaves a mix of two runs.
-fn replace_sheets(path: Path, files: [(Text, Text)]) {
+// Returns the names that another run's sheets could have, and under which something else was left.
+fn replace_sheets(path: Path, files: [(Text, Text)]) -> List<Text> {
   claim before io.Folder.remove(_, name) {
     any check_replaceable(_, checked) returned _ { checked.has(name) }
   }
@@ -205,9 +206,11 @@ fn replace_sheets(path: Path, files: [(Text, Text)]) {
   reserved = puzzle_names() + files.map(file => file.0).filter(name => not puzzle_names().has(name))
   others = (class_names() + [spares_name]).filter(name => not reserved.has(name))
   names = reserved + others.filter(name => holds_sheet(folder, name))
+  left = others.filter(name => not names.has(name) and folder.exists(name))
   check_replaceable(folder, names)
   for name in names { folder.remove(name) }
   for (name, svg) in files { folder.save(name, svg) }
+  left
 }
 
 type OtherPuzzle { name: Text }
@@ -255,6 +258,8 @@ fn print_summary(made: Str, folder: cli.File, saved: Str) {
   Console.print("Saved in {folder.text()}: {saved}")
 }
 
+fn warn(message: Str) { Log.line("panes: {system.unquoted_line(message)}") }
+
 fn report(exit_code: u8, message: Str) -> u8 {
   io.report(exit_code, "panes: {system.unquoted_line(message)}")
 }
@@ -287,7 +292,10 @@ fn main() -> u8 {
   }
 
   if labels.is_empty() {
-    replace_sheets(folder.path(), printout.files) catch e { return report(3, "{e}") }
+    left = replace_sheets(folder.path(), printout.files) catch e { return report(3, "{e}") }
+
+    // The warnings go first, since a summary that can't be printed may end the program.
+    for name in left { warn("left {name}, which isn't one of this run's sheets") }
     print_summary(printout.made, folder, printout.saved)
   } else {
     (svg, spares) = spares_sheet(printout.tiles, labels, printout.stamp)

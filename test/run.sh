@@ -41,8 +41,17 @@ cksum class/* | grep -v spares.svg | cmp - before.txt
 rm class/key-3.svg class/key-4.svg
 mkfifo class/key-3.svg
 ln -s ../busy/key.svg class/key-4.svg
-"$PROGRAM" class --seed 1
+"$PROGRAM" class --seed 1 2> warnings.txt
+printf "panes: left %s, which isn't one of this run's sheets\n" key-3.svg key-4.svg | cmp - warnings.txt
 status=0
 "$PROGRAM" class --sets 3 --seed 1 || status=$?
 test "$status" = 3
 test "$(LC_ALL=C ls class | tr '\n' ' ')" = "cards-1.svg key-3.svg key-4.svg key.svg target.svg "
+
+# The warnings still come if the summary goes to a pipe that nobody is reading.
+mkfifo unread
+exec 3<> unread 4> unread 3<&-
+status=0
+"$PROGRAM" class --seed 1 >&4 2> again.txt || status=$?
+test "$status" = 141
+cmp warnings.txt again.txt
