@@ -1065,3 +1065,26 @@ test "a disk that fails at any step gives the warning only if the save succeeds"
     expect run.stderr.contains(left_warning("answers.svg")) == (run.exit_code == 0)
   })
 }
+
+fn easy_warning(decoys: Int, set: Int? = none) -> Text {
+  start = set.map(number => "set {number}: ") else ""
+  "panes: {start}all {decoys} decoys imitate one card, which makes the puzzle easier. Another --seed may help\n"
+}
+
+test "a night sky whose decoys all imitate one card is saved with a warning" with scenarios {
+  sky = "out --mosaic sky.txt --decoys 6"
+  with_tool(() => {
+    expect run_command("{sky} --seed 1") == CommandResult {
+      stdout: "Made a puzzle: own mosaic, seed 1, 4 of 10 cards\nSaved in out: cards-1.svg, cards-2.svg, target.svg, key.svg\n",
+      stderr: easy_warning(6),
+    }
+
+    expect run_command("{sky} --seed 1 --sets 2") == CommandResult {
+      stdout: "Made 2 sets: seed 1, 4 of 10 cards each\nSet 1: sky.txt\nSet 2: sky.txt\nSaved in out: 4 sheets of film, 2 targets, 2 keys and answers.svg\n",
+      stderr: easy_warning(6, set: 1),
+    }
+
+    run = run_command("{sky} --seed 2")
+    expect run.exit_code == 0 and run.stderr == ""
+  })
+}
