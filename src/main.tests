@@ -1088,3 +1088,70 @@ test "a night sky whose decoys all imitate one card is saved with a warning" wit
     expect run.exit_code == 0 and run.stderr == ""
   })
 }
+
+// The card that each decoy stands in for, as the printed key gives it.
+fn imitated_cards(key: Str) -> List<Text> {
+  captions = viewer.view(read_file("out/{key}") else panic("no key")).marks.map(mark => mark.words)
+  captions.filter_map(words => words.cut_text(" in place of ").1.map(card => copy card))
+}
+
+// Black with a few specks, which leaves some cards with no decoy about half the time.
+fn dark_rows(edit rng: random.Rng) -> Rows {
+  side = 4 + rng.below(3)
+  var cells = List.filled(side * side, model.bits("black"))
+  for _ in 0..=rng.below(4) { cells[rng.below(cells.size)] = u8(rng.below(7)) }
+  model.square(side, cells)
+}
+
+// These keep a dark picture's long search for decoys quick.
+type FewDecoys = DecoyCount where it <= 6
+type FewSets = SetCount where it <= 4
+
+test "a puzzle or a set has a warning just when its key shows several decoys, all for one card" (
+  layers: LayerCount,
+  decoys: FewDecoys,
+  sets: FewSets?,
+  seed: Int,
+) with scenarios {
+  set_time_limit(120s)
+  var rng = random.new(seed), options = "--layers {layers} --decoys {decoys} --seed {seed}"
+  if sets is some(count) { options.add(" --sets {count}") }
+  with_tool(() => {
+    for index in 0..(sets else 1) {
+      write_file("{index}.txt", mosaic_letters(dark_rows(edit rng)))
+      options.add(" --mosaic {index}.txt")
+    }
+
+    run = run_command("out {options}")
+    if run.exit_code == 1 {
+      expect not run.stderr.contains("imitate")
+      return
+    }
+
+    var warnings = ""
+    for number in 1..=(sets else 1) {
+      imitated = imitated_cards(if sets is none { "key.svg" } else { "key-{number}.svg" })
+      expect imitated.size == decoys
+      if decoys >= 2 and Set.of(imitated).size == 1 {
+        warnings.add(easy_warning(decoys, sets.map(_ => number)))
+      }
+    }
+
+    expect run.exit_code == 0 and run.stderr == warnings
+  })
+}
+
+test "the decoys' warning joins any other, but never comes with spares or without a save"
+    with scenarios {
+  (options, set, label) = each(("", none, "A"), ("--sets 2", some(1), "1A"))
+  command = "out --mosaic sky.txt --decoys 6 --seed 1 {options}"
+  with_tool(() => {
+    put(:drawing, "key-3.svg", "")
+    expect run_command(command).stderr == left_warning("key-3.svg") + easy_warning(6, set)
+    expect run_command("{command} --spare {label}")
+      == spares_summary("1 spare card: {label} (sky.txt)")
+    put(:drawing, "key.svg", "")
+    expect run_command(command)
+      == refusal(3, "key.svg isn't a puzzle's sheet. Move it, or choose another folder")
+  })
+}
