@@ -40,6 +40,10 @@ a warning tells you, so that you don't print it with the rest:
 
     panes: left cards-7.svg, which isn't one of this run's sheets
 
+With a very dark picture, two or more decoys may all imitate one card, which gives away the rest of the
+answer. The puzzle is saved anyway, with a warning that another `--seed` may help. In a class, each such
+set has a line of its own.
+
 Warnings go to standard error after a puzzle or class is saved, and the exit code is still 0. There are
 none with `--spare`.
 
@@ -148,6 +152,8 @@ sheet's top right corner reads the same as on the first sheets.
   has as much ink as the card that it imitates, and no two decoys look alike.
 - The answer's cards take turns at being imitated, while they have decoys left. On pictures of up to 4
   cells a side, each choice is compared with a list of every possible decoy.
+- A puzzle or a set has a warning just when its printed key shows two or more decoys, all for one card.
+  That's tried on random dark mosaics of 4 to 6 cells a side.
 - A spare has just the marks of the card that it replaces, in the same places, for random cards of
   random puzzles and classes from the gallery. A full sheet of spares differs from the sheet of film
   with those cards only in its heading.

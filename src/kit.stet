@@ -21,6 +21,11 @@ pub fn Kit.new(take puzzle: Puzzle, take near_misses: List<NearMiss>) -> Kit {
   Kit { puzzle, near_misses }
 }
 
+// Several decoys that all imitate one card give away the rest of the answer.
+pub fn Kit.is_lopsided(self) -> Bool {
+  @near_misses.size >= 2 and @near_misses.all(miss => miss.replaces == @near_misses[0].replaces)
+}
+
 // Whether each card that the answer leaves out has a near miss.
 pub spec fn covers_the_decoys(near_misses: [NearMiss], answer: [Pose?]) -> Bool {
   every card, choice in answer {

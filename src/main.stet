@@ -9,6 +9,7 @@ import ./draw
 import ./gallery { Subject }
 import ./grid { Picture }
 import ./key_sheet { key_sheet }
+import ./kit { Kit }
 import ./maker { DecoyCount, Recipe }
 import ./mosaic { MosaicError }
 import ./spares { printed_labels, spare_labels }
@@ -108,13 +109,14 @@ fn class_names() -> List<Text> {
 }
 
 // Each file's name and contents, and what the summary says was made and saved. `tiles` and `stamp`
-// are what's on the film, for spares to repeat.
+// are what's on the film, for spares to repeat. `warnings` are for when the files have been saved.
 data Printout {
   files: List<(Text, Text)>,
   made: Text,
   saved: Text,
   tiles: List<CardTile>,
   stamp: Text,
+  warnings: List<Text>,
 }
 
 fn describe(recipe: Recipe) -> Text {
@@ -127,6 +129,11 @@ fn film_files(tiles: [CardTile], stamp: Str) -> List<(Text, Text)> {
   files
 }
 
+fn decoy_warning(kit: Kit) -> Text? {
+  if not kit.is_lopsided() { return none }
+  "all {kit.near_misses.size} decoys imitate one card, which makes the puzzle easier. Another --seed may help"
+}
+
 fn puzzle_printout(target: Target, recipe: Recipe) -> Printout {
   kit = maker.make(target.picture, recipe)
   stamp = "{target.name}, {describe(recipe)}"
@@ -135,7 +142,9 @@ fn puzzle_printout(target: Target, recipe: Recipe) -> Printout {
   files.push((target_name, target_sheet(kit.puzzle, stamp)))
   files.push((key_name, key_sheet(kit, stamp)))
   saved = files.map(file => file.0).join(", ")
-  Printout { files, made: "a puzzle: {stamp}", saved, tiles, stamp }
+  var warnings = List<Text>()
+  if decoy_warning(kit) is some(warning) { warnings.push(warning) }
+  Printout { files, made: "a puzzle: {stamp}", saved, tiles, stamp, warnings }
 }
 
 fn class_printout(targets: [Target], recipe: Recipe) -> Printout {
@@ -143,6 +152,7 @@ fn class_printout(targets: [Target], recipe: Recipe) -> Printout {
   class_stamp = "{describe(recipe)} each"
   count = class.sets.size
   var tiles = List<CardTile>(), papers = List<(Text, Text)>(), made = "{count} sets: {class_stamp}"
+  var warnings = List<Text>()
   for index, kit in class.sets {
     set = index + 1
     stamp = "{targets[index].name}, {describe(recipe)}"
@@ -150,13 +160,14 @@ fn class_printout(targets: [Target], recipe: Recipe) -> Printout {
     papers.push((set_target_name(index), target_sheet(kit.puzzle, stamp, set)))
     papers.push((set_key_name(index), key_sheet(kit, stamp, set)))
     made.add("\nSet {set}: {targets[index].source}")
+    if decoy_warning(kit) is some(warning) { warnings.push("set {set}: {warning}") }
   }
 
   papers.push((answers_name, answers_sheet(class, class_stamp)))
   film = film_files(tiles, class_stamp)
   sheets = film.size.with_noun("sheet", "sheets")
   saved = "{sheets} of film, {count} targets, {count} keys and {answers_name}"
-  Printout { files: film + papers, made, saved, tiles, stamp: class_stamp }
+  Printout { files: film + papers, made, saved, tiles, stamp: class_stamp, warnings }
 }
 
 type NotASheet { name: Text }
@@ -296,6 +307,7 @@ fn main() -> u8 {
 
     // The warnings go first, since a summary that can't be printed may end the program.
     for name in left { warn("left {name}, which isn't one of this run's sheets") }
+    for warning in printout.warnings { warn(warning) }
     print_summary(printout.made, folder, printout.saved)
   } else {
     (svg, spares) = spares_sheet(printout.tiles, labels, printout.stamp)
