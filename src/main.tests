@@ -1155,3 +1155,18 @@ test "the decoys' warning joins any other, but never comes with spares or withou
       == refusal(3, "key.svg isn't a puzzle's sheet. Move it, or choose another folder")
   })
 }
+
+test "a class that another seed or fewer decoys would make is refused with that advice"
+    with scenarios {
+  set_time_limit(120s)
+  class = "out --mosaic a.txt --sets 16"
+  with_tool(() => {
+    write_file("a.txt", ".ccc.\nc...c\nccccc\nc...c\nc...c\n")
+    expect run_command("{class} --decoys 10 --seed 1") == refusal(
+      1,
+      "set 15: found no cards that differ from the earlier sets'. Ask for fewer sets or fewer --decoys, try another --seed, or use another picture",
+    )
+    expect run_command("{class} --decoys 10 --seed 16").exit_code == 0
+    expect run_command("{class} --decoys 5 --seed 1").exit_code == 0
+  })
+}
