@@ -1170,3 +1170,30 @@ test "a class that another seed or fewer decoys would make is refused with that 
     expect run_command("{class} --decoys 5 --seed 1").exit_code == 0
   })
 }
+
+// Only the search can be helped by another seed or fewer decoys, and a lack of ink never gets that
+// far.
+test "a search that gives up suggests another seed, and fewer decoys unless there are none" (
+  layers: LayerCount,
+  decoys: DecoyCount,
+  sets: SetCount?,
+  seed: Int,
+) with scenarios {
+  set_time_limit(120s)
+  var rng = random.new(seed)
+  cells = List.filled_by(4, _ => u8(rng.below(8)))
+  has_enough_ink = cells.sum(bits => Int(bits.count_ones())) >= layers
+  class = sets.map(count => "--sets {count}") else ""
+  with_tool(() => {
+    write_file("tiny.txt", mosaic_letters(model.square(2, cells)))
+    for asked in [0, decoys] {
+      options = "--mosaic tiny.txt --layers {layers} --decoys {asked} --seed {seed} {class}"
+      run = run_command("out {options}")
+      if run.exit_code == 0 { continue }
+      expect run.exit_code == 1 and run.stderr.contains("another --seed") == has_enough_ink
+      suggests_fewer =
+        ["fewer --decoys", "decoys. Ask for fewer"].any(it => run.stderr.contains(it))
+      expect suggests_fewer == (has_enough_ink and asked > 0)
+    }
+  })
+}
