@@ -40,7 +40,8 @@
 - No two decoys look alike in any pose, and the answer's cards take turns at being imitated. A card
   that has no decoy left is passed over, so a tiny or dark picture's counts can be uneven.
 - The key gives each of the answer's cards a different pose, and flips some of them but not all.
-- A picture with fewer inks in all its cells than there are layers is refused.
+- A picture with fewer inks in all its cells than there are layers is refused. That's the only
+  refusal of a picture that doesn't suggest another seed, since none would help.
 - The search for decoys gives up after 200 splits of the picture, so for a tiny picture another seed
   may succeed. A very dark picture's decoys may all imitate one card, and an all-black one has none.
 - The search for a set that shares no card with an earlier one gives up after the same 200 splits.

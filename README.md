@@ -68,7 +68,8 @@ late table, run it again with the same seed and options and more sets: the earli
 were. The last sheet of film that you printed may now have new cards in its empty places.
 
 If a set can't be made, or made different enough, the run names it, exits with 1 and changes nothing.
-That can happen with a tiny, dark or nearly blank mosaic.
+That can happen with a tiny, dark or nearly blank mosaic. Another `--seed` or fewer `--decoys` may still
+make the class.
 
 ## Spares for lost cards
 
@@ -139,6 +140,7 @@ sheet's top right corner reads the same as on the first sheets.
   and for black ones of 8 to 11 with a single speck of color.
 - Each picture of the gallery makes any class, and the largest class takes under ten seconds. More sets
   leave the earlier ones as they were, and a refusal names the first set that failed.
+- A search that gives up suggests another seed, and fewer decoys unless you asked for none.
 - The sheets show the puzzle that was checked. For every size from 2 to 32, tests work out where the
   SVG's marks land, and follow the key with the printed cards. They also solve three printed puzzles by
   trying every stack.

@@ -22,10 +22,6 @@ pub type Class { pub readonly sets: List<Kit> }
 // Sets are numbered from 1.
 pub data FailedSet { number: Int, reason: MakeError }
 
-FailedSet is Shown {
-  fn text(self) -> Text { "set {@number}: {@reason.message}" }
-}
-
 // Makes a set for each target. A set depends only on those before it, so that one can be added for
 // a late table.
 pub fn Class.new(targets: [Picture], recipe: Recipe) -> Class {

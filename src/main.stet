@@ -10,7 +10,7 @@ import ./gallery { Subject }
 import ./grid { Picture }
 import ./key_sheet { key_sheet }
 import ./kit { Kit }
-import ./maker { DecoyCount, Recipe }
+import ./maker { DecoyCount, Recipe, explain }
 import ./mosaic { MosaicError }
 import ./spares { printed_labels, spare_labels }
 import ./split { LayerCount }
@@ -297,9 +297,11 @@ fn main() -> u8 {
   recipe = Recipe { layers, decoys, seed }
   targets = choose_targets(options, seed) catch e { return report(2, "{e}") }
   printout = if options.sets is none {
-    puzzle_printout(targets[0], recipe) catch e { return report(1, e.message) }
+    puzzle_printout(targets[0], recipe) catch e { return report(1, explain(e, decoys)) }
   } else {
-    class_printout(targets, recipe) catch e { return report(1, "{e}") }
+    class_printout(targets, recipe) catch e {
+      return report(1, "set {e.number}: {explain(e.reason, decoys)}")
+    }
   }
 
   if labels.is_empty() {

@@ -201,8 +201,10 @@ test "a refusal says why, and leaves the last puzzle alone" with scenarios {
     expect run_command("out --mosaic typo.txt")
       == refusal(2, "line 2: 'x' isn't a color. Use . c m y r g b or k")
     expect run_command("out --mosaic gone") == refusal(2, "\"gone\": no such file or folder")
-    expect run_command("out --mosaic night.txt")
-      == refusal(1, "found too few decoys. Ask for fewer, or use a larger picture with less black")
+    expect run_command("out --mosaic night.txt") == refusal(
+      1,
+      "found too few decoys. Ask for fewer, try another --seed, or use a larger picture with less black",
+    )
     for wrong in ["--layers 2", "--layers 7", "--decoys 21", "--picture duck --mosaic night.txt"] {
       expect run_command("out {wrong}").exit_code == 2
     }
@@ -451,7 +453,7 @@ test "a class's refusal says why, and leaves the last run's sheets alone" with s
     before = saved_sheets()
     expect run_command("out --sets 2 --mosaic tiny.txt --layers 3 --decoys 0 --seed 1") == refusal(
       1,
-      "set 2: found no cards that differ from the earlier sets'. Ask for fewer sets, or use another picture",
+      "set 2: found no cards that differ from the earlier sets'. Ask for fewer sets, try another --seed, or use another picture",
     )
     expect run_command("out --sets 2 --mosaic night.txt --mosaic typo.txt")
       == refusal(2, "typo.txt: line 2: 'x' isn't a color. Use . c m y r g b or k")

@@ -13,10 +13,14 @@ pub type DecoyCount = Int where 0 <= it <= 20, "must be from 0 to 20"
 
 pub data Recipe { layers: LayerCount, decoys: DecoyCount, seed: Int }
 
-pub table MakeError | message: Str {
-  too_little_ink    | "the picture has too few colored cells to put ink on every layer"
-  too_few_decoys    | "found too few decoys. Ask for fewer, or use a larger picture with less black"
-  too_alike         | "found no cards that differ from the earlier sets'. Ask for fewer sets, or use another picture"
+pub type MakeError = too_little_ink | too_few_decoys | too_alike
+
+// Says what went wrong and what may help, to someone who asked for so many decoys.
+pub table explain(reason: MakeError, asked: DecoyCount) -> Str {
+  :too_little_ink | _ => "the picture has too few colored cells to put ink on every layer"
+  :too_few_decoys | _ => "found too few decoys. Ask for fewer, try another --seed, or use a larger picture with less black"
+  :too_alike      | 0 => "found no cards that differ from the earlier sets'. Ask for fewer sets, try another --seed, or use another picture"
+  :too_alike      | _ => "found no cards that differ from the earlier sets'. Ask for fewer sets or fewer --decoys, try another --seed, or use another picture"
 }
 
 // A small or dark picture has few decoys, and another split of it may have more.
