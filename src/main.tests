@@ -1199,3 +1199,20 @@ test "a search that gives up suggests another seed, and fewer decoys unless ther
     }
   })
 }
+
+fn not_this_run(name: Str) -> CommandResult {
+  refusal(
+    3,
+    "{name} is from another puzzle or class, or has been edited. Give the seed and options that made it, or save the spares in a new folder",
+  )
+}
+
+test "an edited key refuses spares without blaming just my seed" with scenarios {
+  with_tool(() => {
+    expect run_command("out --seed 7").exit_code == 0
+    key = read_file("out/key.svg") else panic("no key")
+    note = `<text x="2" y="240">Collect the cards at the bell</text>`
+    write_file("out/key.svg", key.replace("</title>\n", "</title>\n{note}\n"))
+    expect run_command("out --seed 7 --spare B") == not_this_run("key.svg")
+  })
+}
