@@ -1216,3 +1216,35 @@ test "an edited key refuses spares without blaming just my seed" with scenarios 
     expect run_command("out --seed 7 --spare B") == not_this_run("key.svg")
   })
 }
+
+test "any edit below a sheet's opening is named as a cause, and a new folder then gets the spares" (
+  is_class: Bool,
+  added: List<u8>,
+  shuffle: Int,
+) with scenarios {
+  set_time_limit(120s)
+  (options, label) = if is_class { ("--seed 7 --sets 2", "2B") } else { ("--seed 7", "B") }
+  var rng = random.new(shuffle)
+  with_tool(() => {
+    expect run_command("out {options}").exit_code == 0
+    names = names_in("out").filter(name => name != "plan.txt")
+    name = names[rng.below(names.size)]
+    expect run_command("out {options} --spare {label}").exit_code == 0
+    spares = read_file("out/spares.svg") else panic("no spares")
+    sheet = read_file_bytes("out/{name}") else panic("no sheet")
+    title = sheet.find_bytes("<title>") else panic("no title")
+    from = title + rng.below(sheet.size - title)
+    to = if added.is_empty() { from + 1 + rng.below(sheet.size - from) } else { from }
+    edited = concat([sheet[..from], added, sheet[to..]])
+    write_file("out/{name}", edited)
+
+    expect run_command("out {options} --spare {label}") == not_this_run(name)
+    expect read_file_bytes("out/{name}") == edited
+    expect run_command("new {options} --spare {label}").exit_code == 0
+    expect read_file("new/spares.svg") == spares
+
+    // It still counts as a sheet, so saving the run again replaces it.
+    run = run_command("out {options}")
+    expect run.exit_code == 0 and run.stderr == "" and read_file_bytes("out/{name}") == sheet
+  })
+}
