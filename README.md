@@ -83,9 +83,9 @@ It saves one sheet of film, spares.svg, with those cards in that order. Print it
 the first cards. It replaces any earlier spares, and the other sheets stay as they are.
 
 A missing `--seed`, a label that no card has, the same card twice or a seventh spare exits with 2. If
-the folder has a sheet that this command doesn't make, it exits with 3, since the spares would be for
-another puzzle. Neither changes anything. A new or empty folder works too, but has nothing to show up a
-mistyped seed or option.
+the folder has a sheet that this command doesn't make, it exits with 3. That sheet is from another
+puzzle or class, even if only `--sets` differs, or has been edited. Neither refusal changes anything. A
+new or empty folder works too, but has nothing to show up a mistyped seed or option.
 
 **Before you print, check the picture** that the summary gives for each spare against that table's
 target. A mosaic is given by its path, as you typed it:

@@ -224,11 +224,11 @@ fn replace_sheets(path: Path, files: [(Text, Text)]) -> List<Text> {
   left
 }
 
-type OtherPuzzle { name: Text }
+type OtherSheet { name: Text }
 
-OtherPuzzle is Shown {
+OtherSheet is Shown {
   fn text(self) -> Text {
-    "{@name} is from another puzzle or class. Give the seed and options that made it, or choose another folder"
+    "{@name} is from another puzzle or class, or has been edited. Give the seed and options that made it, or save the spares in a new folder"
   }
 }
 
@@ -238,7 +238,7 @@ fn check_same_run(folder: io.Folder, files: [(Text, Text)]) {
   for name in puzzle_names() + class_names() {
     if not holds_sheet(folder, name) { continue }
     sheet = folder.read(name)
-    if not files.any(file => file.1.bytes == sheet) { fail OtherPuzzle { name } }
+    if not files.any(file => file.1.bytes == sheet) { fail OtherSheet { name } }
   }
 }
 

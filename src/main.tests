@@ -745,10 +745,7 @@ test "spares are refused in a folder that holds another puzzle or class" with sc
     write_file("own.txt", "ymy\nmkm\nymy\n")
     expect run_command("out {earlier}").exit_code == 0
     before = saved_sheets()
-    expect run_command("out {later}") == refusal(
-      3,
-      "cards-1.svg is from another puzzle or class. Give the seed and options that made it, or choose another folder",
-    )
+    expect run_command("out {later}") == not_this_run("cards-1.svg")
     expect saved_sheets() == before
   })
 }
