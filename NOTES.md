@@ -1,9 +1,7 @@
 # Notes
 
 ## Open questions about the spec
-- **What if spares are asked for in a folder that holds another puzzle or class?** We refuse the run
-  (exit 3, nothing changed). Saving would break rule 10, and removing those sheets would lose a puzzle
-  to a mistyped seed. Another `--sets` is another class, so after a late table use the later command.
+None.
 
 ## Rules that must always hold
 1. The answer's cards, laid as the key says, make the target in every cell under the printed table.
@@ -13,7 +11,8 @@
 5. A decoy almost fits: laid as the key says, in place of one of the answer's cards, it gets only one
    or two cells wrong.
 6. The sheets that I print show the puzzle that was checked, and never a mix of two puzzles.
-7. A file of my own is never removed or replaced, even if it has a sheet's name.
+7. A file of my own is never removed or replaced, even if it has a sheet's name. An edited file that
+   still opens like a sheet counts as a sheet, and not as my own.
 8. No two sets share a card, in any pose, and no answer's letters come round again while another
    choice has been used less.
 9. The printed cards with a set's number make that set's target by just one selection, the one that

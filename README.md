@@ -33,10 +33,13 @@ It exits with 1 if it can't make that puzzle from the picture, 2 for a wrong opt
 if it can't save the sheets. If it saves them but can't print its summary, it exits with 101, or 141
 for a closed pipe.
 
-The sheets replace all those of an earlier puzzle or class, and its spares. Nothing is saved if a file
-of your own in the folder has a name that the run needs, or is named cards-1.svg to cards-5.svg,
-target.svg or key.svg. Under any other name that a sheet can have, your file, folder or link stays, and
-a warning tells you, so that you don't print it with the rest:
+The sheets replace all those of an earlier puzzle or class, and its spares. An edited file that still
+opens like a sheet, with the same `<svg …>` tag at its very start, counts as a sheet and is replaced or
+removed too. So **keep edited copies under other names,** such as my-key.svg.
+
+Nothing is saved if a file of your own in the folder has a name that the run needs, or is named
+cards-1.svg to cards-5.svg, target.svg or key.svg. Under any other name that a sheet can have, your
+file, folder or link stays, and a warning tells you, so that you don't print it with the rest:
 
     panes: left cards-7.svg, which isn't one of this run's sheets
 
@@ -130,7 +133,7 @@ sheet's top right corner reads the same as on the first sheets.
 **The proofs leave out** these jobs, which are only tested:
 - Reading the options and the mosaic, choosing each set's picture, and drawing the sheets.
 - The two checks of the folder. It's proved that they're run, but not that they spot your own files or
-  another run's sheets. A sheet that you've edited may still count as a sheet, and be replaced.
+  another run's sheets.
 - The rest of making spares: listing the labels, and taking them from the command to the saved sheet.
   So it's only tested that a spare is exactly the card that it replaces.
 - Finding a puzzle at all. One that failed its check would stop the program with nothing saved.
@@ -163,6 +166,7 @@ sheet's top right corner reads the same as on the first sheets.
   and classes from the gallery and from mosaics.
 - Three puzzles, a class and two sheets of spares are the same, byte for byte, as in earlier versions.
 - A file that isn't a sheet is never lost, and a run that one blocks changes nothing.
+- A sheet that's edited anywhere below its opening tag refuses spares, which a new folder then gets.
 - After a save, whatever else has a sheet's name gets a warning, and nothing else does.
 - A run removes all of an earlier run's sheets. A failed save, a kill, a power cut, or two runs at once,
   never leaves the sheets of two runs in one folder. A save that's cut short may leave some sheets
