@@ -215,13 +215,13 @@ fn replace_sheets(path: Path, files: [(Text, Text)]) -> List<Text> {
 
   // Someone's own file blocks the run under these names. Under the others, it's left alone.
   reserved = puzzle_names() + files.map(file => file.0).filter(name => not puzzle_names().has(name))
-  others = (class_names() + [spares_name]).filter(name => not reserved.has(name))
+  others =
+    (class_names() + [spares_name]).filter(name => not reserved.has(name) and folder.exists(name))
   names = reserved + others.filter(name => holds_sheet(folder, name))
-  left = others.filter(name => not names.has(name) and folder.exists(name))
   check_replaceable(folder, names)
   for name in names { folder.remove(name) }
   for (name, svg) in files { folder.save(name, svg) }
-  left
+  others.filter(name => not names.has(name))
 }
 
 type OtherSheet { name: Text }
