@@ -125,8 +125,10 @@ sheet's top right corner reads the same as on the first sheets.
 - No file is removed or saved until its name has passed the check for files of your own.
 - A run with `--spare` removes no file and saves only spares.svg, and only after the folder has passed
   the check for another run's sheets.
+- A warning comes only after a puzzle or class has been saved, so never with `--spare` or a refusal.
 
-**Proved,** of two steps in making spares:
+**Proved,** of three steps in making spares:
+- When a card is drawn, it's given the name of the picture that its own puzzle or set was made from.
 - A label, in either case, is refused just when it's repeated or isn't on the program's list of labels.
 - Looking up the labels gives a card with each one, in the order given.
 
@@ -134,8 +136,10 @@ sheet's top right corner reads the same as on the first sheets.
 - Reading the options and the mosaic, choosing each set's picture, and drawing the sheets.
 - The two checks of the folder. It's proved that they're run, but not that they spot your own files or
   another run's sheets.
-- The rest of making spares: listing the labels, and taking them from the command to the saved sheet.
-  So it's only tested that a spare is exactly the card that it replaces.
+- The rest of making spares: listing the labels, and taking them from the command to the saved sheet
+  and the summary. So it's only tested that a spare is exactly the card that it replaces, and that the
+  summary gives its picture.
+- Working out which warnings to give, and what a refusal advises.
 - Finding a puzzle at all. One that failed its check would stop the program with nothing saved.
 
 **Only tested:**

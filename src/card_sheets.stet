@@ -13,6 +13,8 @@ pub fn max_sheets(puzzles: Int) -> Int { (26 * puzzles).ceil_div(per_sheet) }
 pub data CardTile { label: Text, source: Text, drawing: Html }
 
 pub fn card_tiles(puzzle: Puzzle, source: Str, set: Int? = none) -> List<CardTile> {
+  claim every tile in result { tile.source == source }
+
   cards = puzzle.deck.cards
   List.filled_by(cards.size, card => {
     label = draw.label(set, card)

@@ -135,6 +135,11 @@ fn decoy_warning(kit: Kit) -> Text? {
 }
 
 fn puzzle_printout(target: Target, recipe: Recipe) -> Printout {
+  // A card is named for the picture that it was made from.
+  claim before card_tiles(puzzle, source, _) {
+    puzzle.deck.target == target.picture and source == target.source
+  }
+
   kit = maker.make(target.picture, recipe)
   stamp = "{target.name}, {describe(recipe)}"
   tiles = card_tiles(kit.puzzle, target.source)
@@ -148,6 +153,14 @@ fn puzzle_printout(target: Target, recipe: Recipe) -> Printout {
 }
 
 fn class_printout(targets: [Target], recipe: Recipe) -> Printout {
+  // A card is named for the picture that it was made from, which is its own set's.
+  claim before card_tiles(puzzle, source, numbered) {
+    numbered is some(number)
+      and 1 <= number <= targets.size
+      and puzzle.deck.target == targets[number - 1].picture
+      and source == targets[number - 1].source
+  }
+
   class = Class(targets.map(target => target.picture), recipe)
   class_stamp = "{describe(recipe)} each"
   count = class.sets.size
@@ -286,6 +299,10 @@ fn main() -> u8 {
   claim before replace_sheets(_, _) {
     any cli.read<Options> returned given { given.spares.is_empty() }
   }
+
+  // A warning follows only a save that succeeded, so never spares, and isn't a failure.
+  claim before warn(_) { replace_sheets returned _ }
+  claim if result != 0 { warn never called }
 
   options = cli.read<Options>("panes") catch e { return cli.report(e) }
   Options { folder, layers, decoys, .. } = options
