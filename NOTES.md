@@ -1,7 +1,10 @@
 # Notes
 
 ## Open questions about the spec
-None.
+- **Should the summary of a class's spares list every set's picture?** It names only each spare's own,
+  as asked. But a set's cards can depend on the sets before it, so in a new folder a spare can be wrong
+  and still have the right picture and heading. `--sets 8 --seed 119 --spare 2B` says "2B (boat)" with
+  and without `--picture duck --picture boat`, and the two cards differ. README.md warns of this.
 
 ## Rules that must always hold
 1. The answer's cards, laid as the key says, make the target in every cell under the printed table.

@@ -43,9 +43,9 @@ file, folder or link stays, and a warning tells you, so that you don't print it 
 
     panes: left cards-7.svg, which isn't one of this run's sheets
 
-With a very dark picture, two or more decoys may all imitate one card, which gives away the rest of the
-answer. The puzzle is saved anyway, with a warning that another `--seed` may help. In a class, each such
-set has a line of its own.
+With a tiny or very dark picture, two or more decoys may all imitate one card, which gives away the rest
+of the answer. The puzzle is saved anyway, with a warning that another `--seed` may help. In a class,
+each such set has a line of its own.
 
 Warnings go to standard error after a puzzle or class is saved, and the exit code is still 0. There are
 none with `--spare`.
@@ -96,7 +96,9 @@ target. A mosaic is given by its path, as you typed it:
     Made 3 spare cards: 3B (duck), 1A (tulip), 8F (rainbow)
 
 A wrong seed or option can also make another card of the right picture, so check as well that the
-sheet's top right corner reads the same as on the first sheets.
+sheet's top right corner reads the same as on the first sheets. Neither shows a mosaic that you've
+changed since, or a wrong picture for an earlier set, which can change a later set's cards. The folder
+that has the first sheets shows up both, so use it if you can.
 
 ## How sure it is
 
