@@ -8,30 +8,13 @@ import server/scenarios {
 }
 import sha256
 import ./model { Rows }
-import ./reader { Tile, handled }
+import ./paper { cards_of_set, lay_cards, printed_cards, printed_tiles, spare_labels_on_film }
+import ./reader
+import ./scene {
+  any_run_names, class_only_names, mosaic_letters, names_in, not_this_run, refusal, saved_sheets,
+  sheet_names, spares_summary, with_tool,
+}
 import ./viewer { Area, Mark, is_near }
-
-fn with_tool(scene: fn()) {
-  scenarios.run(
-    main,
-    autostart: false,
-    files: [
-      ("cross.txt", "cmc\nmkm\ncmc\n"),
-      ("typo.txt", "rg\nbx\n"),
-      ("night.txt", "kk\nkk\n"),
-      (
-        "sky.txt",
-        "kkkkkkkk\nkkykkkkk\nkkkkkkyk\nkkkkkkkk\nkykkkkkk\nkkkkkkkk\nkkkkykkk\nkkkkkkkk\n",
-      ),
-      ("out/plan.txt", "Monday"),
-    ],
-    scene,
-  )
-}
-
-fn refusal(exit_code: u8, message: Str) -> CommandResult {
-  CommandResult { exit_code, stderr: "panes: {message}\n" }
-}
 
 test "it says what it made and saved" with scenarios {
   with_tool(() => {
@@ -109,10 +92,6 @@ test "a sheet that an earlier version saved is replaced" with scenarios {
     expect read_file("out/cards-2.svg") is none
   })
 }
-
-const class_only_names = [
-  "cards-6", "cards-70", "target-1", "target-16", "key-1", "key-16", "answers",
-]
 
 test "a single puzzle removes a class's sheets, but not a copy under a name that no run saves"
     with scenarios {
@@ -214,89 +193,9 @@ test "a refusal says why, and leaves the last puzzle alone" with scenarios {
   })
 }
 
-const sheet_names = ["cards-1", "cards-2", "cards-3", "cards-4", "cards-5", "target", "key"]
-
-fn any_run_names() -> List<Text> {
-  List.filled_by(70, index => "cards-{index + 1}")
-    + List.filled_by(16, index => "target-{index + 1}")
-    + List.filled_by(16, index => "key-{index + 1}")
-    + ["target", "key", "answers", "spares"]
-}
-
-fn saved_sheets() -> List<Text> {
-  any_run_names().filter_map(name => read_file("out/{name}.svg"))
-}
-
-fn printed_tiles(name: Str) -> List<Tile> {
-  svg = read_file("out/{name}") else return []
-  reader.tiles(viewer.view(svg))
-}
-
-fn printed_cards() -> Map<Text, Tile> {
-  var cards = Map<Text, Tile>()
-  for sheet in 1..=70 {
-    for tile in printed_tiles("cards-{sheet}.svg") {
-      expect not cards.has(tile.label)
-      cards[tile.label] = tile
-    }
-  }
-
-  cards
-}
-
-fn stacked(side: Int, laid: [Rows]) -> Rows {
-  var cells = List.filled(side * side, u8(0))
-  for rows in laid { cells = model.overlaid(cells, rows.flatten()) }
-  model.square(side, cells)
-}
-
 fn follow_key(layers: Int, decoys: Int) {
   target = printed_tiles("target.svg")[0].rows
   _ = lay_cards(printed_cards(), target, printed_tiles("key.svg"), layers, decoys)
-}
-
-// Lays the printed cards as the key says, and compares each of the key's pictures. Returns the
-// labels of the answer.
-fn lay_cards(
-  cards: Map<Text, Tile>,
-  target: Rows,
-  key: [Tile],
-  layers: Int,
-  decoys: Int,
-) -> List<Text> {
-  expect cards.size == layers + decoys and key.size == 2 * layers + decoys
-
-  var laid = Map<Text, Rows>()
-  for step in 0..layers {
-    tile = key[2 * step]
-    [title, instruction] = tile.words_above.last_items(2) else panic("no instruction")
-    expect title == "{step + 1}. Card {tile.label}"
-    laid[tile.label] = handled(cards[tile.label].rows, instruction)
-    expect tile.rows == laid[tile.label]
-    expect tile.label_spot == handled(cards[tile.label].label_spot, instruction)
-    expect key[2 * step + 1].rows == stacked(target.size, laid.values())
-  }
-
-  expect stacked(target.size, laid.values()) == target
-
-  var exposed = Set<Text>()
-  for tile in key[2 * layers..] {
-    [title, instruction] = tile.words_above.last_items(2) else panic("no instruction")
-    (decoy, some(replaced)) = title.cut_text(" in place of ") else panic("no swap")
-    expect laid.has(replaced) and not laid.has(decoy) and not exposed.has(decoy)
-    exposed.add(decoy)
-    var swapped = copy laid
-    swapped[replaced] = handled(cards[decoy].rows, instruction)
-    expect tile.rows == stacked(target.size, swapped.values())
-    expect 1 <= tile.rings.size <= 2
-    for row, cells in target {
-      for column, wanted in cells {
-        expect tile.rings.has((row, column)) == (tile.rows[row][column] != wanted)
-      }
-    }
-  }
-
-  laid.keys()
 }
 
 test "following the key with the printed cards makes the printed target" (
@@ -343,10 +242,6 @@ fn expect_cut_cards_to_line_up() {
     expect tile.grid.is_centered_on(tile.edge)
     expect tile.rows.size == target.rows.size
   }
-}
-
-fn mosaic_letters(rows: Rows) -> List<u8> {
-  rows.map(row => row.map(bits => ".cmbygrk"[bits]) + ['\n']).flatten()
 }
 
 test "for a mosaic of any size, the cut cards line up and the key makes that mosaic"
@@ -473,12 +368,6 @@ test "a class's refusal says why, and leaves the last run's sheets alone" with s
 
     expect saved_sheets() == before
   })
-}
-
-fn cards_of_set(cards: Map<Text, Tile>, set: Int) -> Map<Text, Tile> {
-  var own = copy cards
-  own.retain((label, _) => label[..label.size - 1] == "{set}")
-  own
 }
 
 // Returns the labels that answers.svg gives for each set, once they've made that set's target.
@@ -670,12 +559,6 @@ test "a puzzle or a class removes a sheet of spares, but not a spares.svg of my 
     expect read_file("out/spares.svg") == "my own drawing\n"
   })
 }
-
-fn spares_summary(made: Str) -> CommandResult {
-  CommandResult { stdout: "Made {made}\nSaved in out: spares.svg\n" }
-}
-
-fn spare_labels_on_film() -> List<Text> { printed_tiles("spares.svg").map(tile => tile.label) }
 
 test "spares join their class's sheets, and replace any earlier spares" with scenarios {
   class = "out --sets 8 --seed 7"
@@ -1003,10 +886,6 @@ fn put(thing: Thing, name: Str, sheet: Str) {
   }
 }
 
-fn names_in(folder: Str) -> List<Text> {
-  main_host().run_function(() => io.list_names("./{folder}"))
-}
-
 test "after a save, whatever has a sheet's name is this run's sheet, or has a warning" (
   things: List<Thing>,
   sets: SetCount?,
@@ -1195,13 +1074,6 @@ test "a search that gives up suggests another seed, and fewer decoys unless ther
       expect suggests_fewer == (has_enough_ink and asked > 0)
     }
   })
-}
-
-fn not_this_run(name: Str) -> CommandResult {
-  refusal(
-    3,
-    "{name} is from another puzzle or class, or has been edited. Give the seed and options that made it, or save the spares in a new folder",
-  )
 }
 
 test "an edited key refuses spares without blaming just my seed" with scenarios {
