@@ -2,17 +2,18 @@
 import codec
 import file_details
 import random
+import sha256
 import server/scenarios {
   CommandResult, check_all_or_nothing, check_concurrent, main_host, read_file, read_file_bytes,
   run_command, write_file,
 }
-import sha256
 import ./model { Rows }
 import ./paper { cards_of_set, lay_cards, printed_cards, printed_tiles, spare_labels_on_film }
 import ./reader
 import ./scene {
-  any_run_names, class_only_names, mosaic_letters, names_in, not_this_run, refusal, saved_sheets,
-  sheet_names, spares_summary, with_tool,
+  any_run_names, class_only_names, mosaic_letters, names_in, not_a_sheet, not_this_run, own_drawing,
+  put_drawing, refusal, saved_sheet, saved_sheets, sets_option, single_puzzle_names, spares_summary,
+  with_tool, write_hut_and_flag,
 }
 import ./viewer { Area, Mark, is_near }
 
@@ -49,7 +50,7 @@ test "a drawing of my own that's named key.svg is kept" with scenarios {
     write_file("out/key.svg", drawing)
     run = run_command("out --seed 1")
     expect saved_sheets() == [drawing]
-    expect run == refusal(3, "key.svg isn't a puzzle's sheet. Move it, or choose another folder")
+    expect run == not_a_sheet("key.svg")
   })
 }
 
@@ -58,18 +59,18 @@ test "no file that it didn't make is lost, and a run that one blocks changes not
   has_earlier_puzzle: Bool,
 ) with scenarios {
   set_time_limit(120s)
-  name = each(sheet_names.list() + ["cards-0", "cards-6", "door-key"])
+  name = each(single_puzzle_names + ["cards-0.svg", "cards-6.svg", "door-key.svg"])
   with_tool(() => {
     if has_earlier_puzzle {
       expect run_command("out --mosaic cross.txt --seed 1").exit_code == 0
     }
 
-    write_file("out/{name}.svg", contents)
-    before = sheet_names.map(sheet => read_file_bytes("out/{sheet}.svg"))
+    write_file("out/{name}", contents)
+    before = single_puzzle_names.map(sheet => read_file_bytes("out/{sheet}"))
     run = run_command("out --mosaic cross.txt --seed 2")
-    after = sheet_names.map(sheet => read_file_bytes("out/{sheet}.svg"))
-    expect read_file_bytes("out/{name}.svg") == contents
-    if sheet_names.has(name) {
+    after = single_puzzle_names.map(sheet => read_file_bytes("out/{sheet}"))
+    expect read_file_bytes("out/{name}") == contents
+    if single_puzzle_names.has(name) {
       expect run.exit_code == 3 and after == before
     } else {
       expect run.exit_code == 0 and after != before
@@ -95,20 +96,23 @@ test "a sheet that an earlier version saved is replaced" with scenarios {
 
 test "a single puzzle removes a class's sheets, but not a copy under a name that no run saves"
     with scenarios {
-  copies = ["cards-71", "cards-07", "target-0", "key-17", "key-table-3", "answers-1"]
+  copies: List<Text> = [
+    "cards-71.svg", "cards-07.svg", "target-0.svg", "key-17.svg", "key-table-3.svg",
+    "answers-1.svg",
+  ]
   with_tool(() => {
     expect run_command("out --seed 1").exit_code == 0
-    sheet = read_file("out/key.svg") else panic("no key")
-    for name in class_only_names.list() + copies.list() { write_file("out/{name}.svg", sheet) }
+    sheet = saved_sheet("key.svg")
+    for name in class_only_names + copies { write_file("out/{name}", sheet) }
     expect run_command("out --seed 2").exit_code == 0
-    for name in class_only_names { expect read_file("out/{name}.svg") is none }
-    for name in copies { expect read_file("out/{name}.svg") == sheet }
+    for name in class_only_names { expect read_file("out/{name}") is none }
+    for name in copies { expect read_file("out/{name}") == sheet }
   })
 }
 
 test "a single puzzle leaves a file or a folder of my own that has a class's name" with scenarios {
-  path = "out/{each(class_only_names)}.svg{each("", "/inside.txt")}"
-  contents = each("", "my own drawing\n".repeat(50))
+  path = "out/{each(class_only_names)}{each("", "/inside.txt")}"
+  contents = each("", own_drawing.repeat(50))
   with_tool(() => {
     write_file(path, contents)
     expect run_command("out --seed 1").exit_code == 0
@@ -142,7 +146,9 @@ test "a disk that fails at any step never leaves a mix of two puzzles" with scen
     expect run_command("out --picture duck --decoys 3").exit_code == 0
     main_host().edit_disk(disk => { disk.failing_changes = [step] })
     run = run_command("out --picture fish")
-    left = ["cards-1", "cards-2", "target", "key"].filter_map(name => read_file("out/{name}.svg"))
+    left = ["cards-1.svg", "cards-2.svg", "target.svg", "key.svg"].filter_map(
+      name => read_file("out/{name}")
+    )
     expect left.all(svg => svg.contains(">duck, ")) or left.all(svg => svg.contains(">fish, "))
     if run.exit_code == 0 {
       expect left.count(svg => svg.contains(">fish, ")) == 3
@@ -282,7 +288,7 @@ test "any number of cards stay on their sheets and apart, and the rules count th
     for svg in saved_sheets() { expect_room_for_everything(svg) }
     expect printed_cards().size == layers + decoys
     expect_cut_cards_to_line_up()
-    rules = viewer.view(read_file("out/target.svg") else "").marks.map(mark => mark.words)
+    rules = viewer.view(saved_sheet("target.svg")).marks.map(mark => mark.words)
     expect rules.any(rule => rule.starts_with("Choose {layers} of the {layers + decoys} cards,"))
   })
 }
@@ -291,7 +297,7 @@ test "each card is printed as the key says to start it, with its label readable 
     with scenarios {
   with_tool(() => {
     expect run_command("out --seed 1").exit_code == 0
-    expect viewer.view(read_file("out/cards-1.svg") else "").marks.all(mark => mark.is_upright)
+    expect viewer.view(saved_sheet("cards-1.svg")).marks.all(mark => mark.is_upright)
     expect printed_cards().count((_, card) => card.label_spot[0].has(1)) == 6
   })
 }
@@ -318,8 +324,7 @@ test "a class's summary names each set's picture, and counts the sheets" with sc
     ),
   )
   with_tool(() => {
-    write_file("hut.txt", "ccrcc\ncrrrc\nrrrrr\ncybyc\nggggg\n")
-    write_file("art/flag.txt", "kyyyc\nkyrrc\nkyyyc\nkcccc\nggggg\n")
+    write_hut_and_flag()
     expect run_command("out {options}") == CommandResult { stdout: summary }
   })
 }
@@ -373,7 +378,7 @@ test "a class's refusal says why, and leaves the last run's sheets alone" with s
 // Returns the labels that answers.svg gives for each set, once they've made that set's target.
 fn follow_class_keys(sets: Int, layers: Int, decoys: Int) -> List<List<Text>> {
   cards = printed_cards()
-  page = viewer.view(read_file("out/answers.svg") else "")
+  page = viewer.view(saved_sheet("answers.svg"))
   pictures = reader.tiles(page)
   expect pictures.size == sets
   List.filled_by(sets, index => {
@@ -405,7 +410,7 @@ test "a class's cards fill the film in order, and each set's make its target as 
       picture = model.picture_rows(Subject.all[(3 + index) % 8].picture())
       expect printed_tiles("target-{index + 1}.svg")[0].rows == picture
       for name in ["target", "key"] {
-        expect (read_file("out/{name}-{index + 1}.svg") else "").contains(">Set {index + 1}: ")
+        expect saved_sheet("{name}-{index + 1}.svg").contains(">Set {index + 1}: ")
       }
     }
 
@@ -461,18 +466,18 @@ test "any run leaves just its own sheets, whatever run came before" with scenari
 
 test "my own file blocks a class if it'd block a puzzle, or if its name is needed" with scenarios {
   set_time_limit(120s)
-  blocking = sheet_names.list() + ["cards-6", "target-1", "target-4", "key-4", "answers"]
-  name = each(blocking + ["cards-7", "cards-70", "target-5", "key-5", "key-16"])
+  blocking = single_puzzle_names
+    + ["cards-6.svg", "target-1.svg", "target-4.svg", "key-4.svg", "answers.svg"]
+  name = each(blocking + ["cards-7.svg", "cards-70.svg", "target-5.svg", "key-5.svg", "key-16.svg"])
   with_tool(() => {
     expect run_command("out --sets 5 --decoys 5 --seed 1").exit_code == 0
-    write_file("out/{name}.svg", "my own drawing\n")
+    put_drawing(name)
     before = saved_sheets()
     run = run_command("out --sets 4 --decoys 5 --seed 2")
-    expect read_file("out/{name}.svg") == "my own drawing\n"
+    expect read_file("out/{name}") == own_drawing
     if blocking.has(name) {
       expect saved_sheets() == before
-      expect run
-        == refusal(3, "{name}.svg isn't a puzzle's sheet. Move it, or choose another folder")
+      expect run == not_a_sheet(name)
     } else {
       expect run.exit_code == 0 and not saved_sheets().any(svg => svg.contains("seed 1,"))
     }
@@ -481,9 +486,9 @@ test "my own file blocks a class if it'd block a puzzle, or if its name is neede
 
 test "my own cards-5.svg blocks even a class that doesn't need it" with scenarios {
   with_tool(() => {
-    write_file("out/cards-5.svg", "my own drawing\n")
+    put_drawing("cards-5.svg")
     expect run_command("out --sets 2 --picture duck --seed 7").exit_code == 3
-    expect saved_sheets() == ["my own drawing\n"]
+    expect saved_sheets() == [own_drawing]
   })
 }
 
@@ -491,7 +496,7 @@ test "a kill, a power cut or a failing disk never mixes a class with another run
   set_time_limit(120s)
   (first, second) = each(("--sets 3", ""), ("", "--sets 2"), ("--sets 3", "--sets 2"))
   with_tool(() => {
-    write_file("out/key-9.svg", "my own drawing\n")
+    put_drawing("key-9.svg")
     command = "out --picture fish --layers 3 --decoys 0 --seed 2 {second}"
     expect run_command(command).exit_code == 0
     later = saved_sheets()
@@ -502,7 +507,7 @@ test "a kill, a power cut or a failing disk never mixes a class with another run
     expect left.all(svg => earlier.has(svg)) or left.all(svg => later.has(svg))
     if run.exit_code == 0 { expect left == later }
     expect run_command(command).exit_code == 0 and saved_sheets() == later
-    expect read_file("out/key-9.svg") == "my own drawing\n"
+    expect read_file("out/key-9.svg") == own_drawing
   })
 }
 
@@ -554,9 +559,9 @@ test "a puzzle or a class removes a sheet of spares, but not a spares.svg of my 
     expect run_command("out --seed 1").exit_code == 0
     write_file("out/spares.svg", saved_sheets()[0])
     expect run_command(command).exit_code == 0 and read_file("out/spares.svg") is none
-    write_file("out/spares.svg", "my own drawing\n")
+    put_drawing("spares.svg")
     expect run_command(command).exit_code == 0
-    expect read_file("out/spares.svg") == "my own drawing\n"
+    expect read_file("out/spares.svg") == own_drawing
   })
 }
 
@@ -573,7 +578,7 @@ test "spares join their class's sheets, and replace any earlier spares" with sce
     expect spare_labels_on_film() == ["3B", "1A", "8F"]
     expect run_command("{class} --spare 2C") == spares_summary("1 spare card: 2C (boat)")
     expect spare_labels_on_film() == ["2C"]
-    expect saved_sheets() == before + [read_file("out/spares.svg") else ""]
+    expect saved_sheets() == before + [saved_sheet("spares.svg")]
   })
 }
 
@@ -635,7 +640,7 @@ test "spares are refused in a folder that holds another puzzle or class" with sc
 
 // Everything that's printed on a card, measured from its top left corner.
 fn marks_on_card(name: Str, label: Str) -> List<Mark> {
-  page = viewer.view(read_file("out/{name}") else panic("no sheet"))
+  page = viewer.view(saved_sheet(name))
   edge = reader.tiles(page).first_where(tile => tile.label == label)?.edge else panic("no card")
   page.marks.filter(mark => edge.has(mark.area.center())).map(mark => {
     Area { left, top, right, bottom } = mark.area
@@ -654,8 +659,7 @@ test "a spare has just the marks of the card that it replaces, in the same place
 ) with scenarios {
   set_time_limit(120s)
   Recipe { layers, decoys, seed } = recipe
-  class = sets.map(count => "--sets {count}") else ""
-  command = "out --layers {layers} --decoys {decoys} --seed {seed} {class}"
+  command = "out --layers {layers} --decoys {decoys} --seed {seed} {sets_option(sets)}"
   var rng = random.new(shuffle)
   card_count = (sets else 1) * (layers + decoys)
   lost = rng.sample(List.filled_by(card_count, at => at), 1 + rng.below(min(card_count, 6)))
@@ -682,7 +686,7 @@ test "a sheet of spares is a sheet of film under another heading" with scenarios
   with_tool(() => {
     expect run_command("out {options} --seed 41").exit_code == 0
     expect run_command("out {options} --seed 41 {spares}").exit_code == 0
-    film = read_file("out/cards-1.svg") else panic("no film")
+    film = saved_sheet("cards-1.svg")
     heading = "Cards, sheet 1 of {if set == "" { 1 } else { 2 }}"
     expect film.contains("seed 41,")
     expect read_file("out/spares.svg") == film.replace(heading, "Spare cards")
@@ -691,14 +695,14 @@ test "a sheet of spares is a sheet of film under another heading" with scenarios
 
 test "one sheet of another run is enough to refuse spares, whatever its name" with scenarios {
   set_time_limit(120s)
-  name = each(sheet_names.list() + class_only_names.list())
+  name = each(single_puzzle_names + class_only_names)
   with_tool(() => {
     expect run_command("other --seed 2").exit_code == 0
     expect run_command("out --sets 2 --seed 1").exit_code == 0
-    write_file("out/{name}.svg", read_file("other/key.svg") else panic("no key"))
+    write_file("out/{name}", read_file("other/key.svg") else panic("no key"))
     before = saved_sheets()
     run = run_command("out --sets 2 --seed 1 --spare 1A")
-    expect run.exit_code == 3 and run.stderr.contains("{name}.svg is from another")
+    expect run.exit_code == 3 and run.stderr.contains("{name} is from another")
     expect saved_sheets() == before
   })
 }
@@ -720,20 +724,19 @@ test "spares join what's left of their run's sheets, and replace another run's s
 
 test "my own file blocks spares if it'd block a puzzle, or is named spares.svg" with scenarios {
   set_time_limit(120s)
-  blocking = sheet_names.list() + ["spares"]
-  name = each(blocking + class_only_names.list())
+  blocking = single_puzzle_names + ["spares.svg"]
+  name = each(blocking + class_only_names)
   with_tool(() => {
     expect run_command("out --sets 2 --seed 1").exit_code == 0
-    write_file("out/{name}.svg", "my own drawing\n")
+    put_drawing(name)
     before = saved_sheets()
     run = run_command("out --sets 2 --seed 1 --spare 2A")
     if blocking.has(name) {
       expect saved_sheets() == before
-      expect run
-        == refusal(3, "{name}.svg isn't a puzzle's sheet. Move it, or choose another folder")
+      expect run == not_a_sheet(name)
     } else {
       expect run.exit_code == 0
-      expect saved_sheets() == before + [read_file("out/spares.svg") else ""]
+      expect saved_sheets() == before + [saved_sheet("spares.svg")]
     }
   })
 }
@@ -802,8 +805,7 @@ test "the summary shows up a spare that's from the wrong picture" with scenarios
 test "a spare's mosaic is named by its path, as it was typed" with scenarios {
   class = "out --sets 3 --mosaic hut.txt --mosaic art/flag.txt --layers 3 --decoys 1 --seed 5"
   with_tool(() => {
-    write_file("hut.txt", "ccrcc\ncrrrc\nrrrrr\ncybyc\nggggg\n")
-    write_file("art/flag.txt", "kyyyc\nkyrrc\nkyyyc\nkcccc\nggggg\n")
+    write_hut_and_flag()
     expect run_command("{class} --spare 3a --spare 2D")
       == spares_summary("2 spare cards: 3A (hut.txt), 2D (art/flag.txt)")
     expect run_command("out --mosaic hut.txt --mosaic ./art//flag.txt --seed 5 --spare b")
@@ -828,7 +830,7 @@ test "with the rest of its set, each spare makes the picture that the summary na
 ) with scenarios {
   set_time_limit(120s)
   var pictures = Map.of(Subject.all, it => (copy it.name, model.picture_rows(it.picture())))
-  var options = "--seed {seed} {sets.map(count => "--sets {count}") else ""}"
+  var options = "--seed {seed} {sets_option(sets)}"
   var rng = random.new(seed)
   lost = rng.sample(printed_labels(sets, 6), 1 + rng.below(6))
   with_tool(() => {
@@ -861,7 +863,7 @@ fn left_warning(name: Str) -> Text { "panes: left {name}, which isn't one of thi
 test "an old sheet that a drawing program has saved again is kept, with a warning" with scenarios {
   with_tool(() => {
     expect run_command("out --sets 8 --seed 1").exit_code == 0
-    edited = xml_declaration + (read_file("out/cards-7.svg") else panic("no film"))
+    edited = xml_declaration + saved_sheet("cards-7.svg")
     write_file("out/cards-7.svg", edited)
     expect run_command("out --sets 4 --seed 2") == CommandResult {
       stdout: "Made 4 sets: seed 2, 4 of 6 cards each\nSet 1: fish\nSet 2: heart\nSet 3: house\nSet 4: mushroom\nSaved in out: 4 sheets of film, 4 targets, 4 keys and answers.svg\n",
@@ -878,7 +880,7 @@ fn put(thing: Thing, name: Str, sheet: Str) {
   match thing {
     :old_sheet => write_file("out/{name}", sheet)
     :resaved_sheet => write_file("out/{name}", xml_declaration + sheet)
-    :drawing => write_file("out/{name}", "my own drawing\n")
+    :drawing => put_drawing(name)
     :empty_file => write_file("out/{name}", "")
     :folder => write_file("out/{name}/inside.txt", "")
     :link => main_host().run_function(() => file_details.make_symlink("plan.txt", "out/{name}"))
@@ -892,8 +894,8 @@ test "after a save, whatever has a sheet's name is this run's sheet, or has a wa
   shuffle: Int,
 ) with scenarios {
   set_time_limit(120s)
-  options = "--layers 3 --decoys 0 --seed 2 {sets.map(count => "--sets {count}") else ""}"
-  possible = any_run_names().map(name => "{name}.svg")
+  options = "--layers 3 --decoys 0 --seed 2 {sets_option(sets)}"
+  possible = any_run_names()
   var names = possible + ["cards-0.svg", "cards-71.svg", "key-07.svg", "target-17.svg", "key-3.pdf"]
   var rng = random.new(shuffle)
   rng.shuffle(edit names)
@@ -901,7 +903,7 @@ test "after a save, whatever has a sheet's name is this run's sheet, or has a wa
     alone = run_command("new {options}")
     own = names_in("new")
     sheet = read_file("new/cards-1.svg") else panic("no film")
-    blocking = own + sheet_names.map(name => "{name}.svg")
+    blocking = own + single_puzzle_names
     var is_blocked = false
     for index, thing in things.first_items(names.size) {
       put(thing, names[index], sheet)
@@ -924,11 +926,11 @@ test "after a save, whatever has a sheet's name is this run's sheet, or has a wa
 }
 
 test "every name that a sheet can have gets its warning, but not with spares" with scenarios {
-  names = any_run_names().filter(name => not sheet_names.has(name)).map(name => "{name}.svg")
+  names = any_run_names().filter(name => not single_puzzle_names.has(name))
   with_tool(() => {
-    for name in names.filter(name => name != "spares.svg") { put(:drawing, name, "") }
+    for name in names.filter(name => name != "spares.svg") { put_drawing(name) }
     expect run_command("out --seed 7 --spare A") == spares_summary("1 spare card: A (tulip)")
-    put(:drawing, "spares.svg", "")
+    put_drawing("spares.svg")
     run = run_command("out --seed 7")
     expect run.exit_code == 0 and run.stderr == names.map(left_warning).join("")
   })
@@ -937,7 +939,7 @@ test "every name that a sheet can have gets its warning, but not with spares" wi
 test "a disk that fails at any step gives the warning only if the save succeeds" with scenarios {
   step = each(0..30)
   with_tool(() => {
-    put(:drawing, "answers.svg", "")
+    put_drawing("answers.svg")
     main_host().edit_disk(disk => { disk.failing_changes = [step] })
     run = run_command("out --seed 1")
     expect run.stderr.contains(left_warning("answers.svg")) == (run.exit_code == 0)
@@ -969,7 +971,7 @@ test "a night sky whose decoys all imitate one card is saved with a warning" wit
 
 // The card that each decoy stands in for, as the printed key gives it.
 fn imitated_cards(key: Str) -> List<Text> {
-  captions = viewer.view(read_file("out/{key}") else panic("no key")).marks.map(mark => mark.words)
+  captions = viewer.view(saved_sheet(key)).marks.map(mark => mark.words)
   captions.filter_map(words => words.cut_text(" in place of ").1.map(card => copy card))
 }
 
@@ -992,8 +994,8 @@ test "a puzzle or a set has a warning just when its key shows several decoys, al
   seed: Int,
 ) with scenarios {
   set_time_limit(120s)
-  var rng = random.new(seed), options = "--layers {layers} --decoys {decoys} --seed {seed}"
-  if sets is some(count) { options.add(" --sets {count}") }
+  var rng = random.new(seed)
+  var options = "--layers {layers} --decoys {decoys} --seed {seed} {sets_option(sets)}"
   with_tool(() => {
     for index in 0..(sets else 1) {
       write_file("{index}.txt", mosaic_letters(dark_rows(edit rng)))
@@ -1024,13 +1026,12 @@ test "the decoys' warning joins any other, but never comes with spares or withou
   (options, set, label) = each(("", none, "A"), ("--sets 2", some(1), "1A"))
   command = "out --mosaic sky.txt --decoys 6 --seed 1 {options}"
   with_tool(() => {
-    put(:drawing, "key-3.svg", "")
+    put_drawing("key-3.svg")
     expect run_command(command).stderr == left_warning("key-3.svg") + easy_warning(6, set)
     expect run_command("{command} --spare {label}")
       == spares_summary("1 spare card: {label} (sky.txt)")
-    put(:drawing, "key.svg", "")
-    expect run_command(command)
-      == refusal(3, "key.svg isn't a puzzle's sheet. Move it, or choose another folder")
+    put_drawing("key.svg")
+    expect run_command(command) == not_a_sheet("key.svg")
   })
 }
 
@@ -1061,11 +1062,11 @@ test "a search that gives up suggests another seed, and fewer decoys unless ther
   var rng = random.new(seed)
   cells = List.filled_by(4, _ => u8(rng.below(8)))
   has_enough_ink = cells.sum(bits => Int(bits.count_ones())) >= layers
-  class = sets.map(count => "--sets {count}") else ""
   with_tool(() => {
     write_file("tiny.txt", mosaic_letters(model.square(2, cells)))
     for asked in [0, decoys] {
-      options = "--mosaic tiny.txt --layers {layers} --decoys {asked} --seed {seed} {class}"
+      options =
+        "--mosaic tiny.txt --layers {layers} --decoys {asked} --seed {seed} {sets_option(sets)}"
       run = run_command("out {options}")
       if run.exit_code == 0 { continue }
       expect run.exit_code == 1 and run.stderr.contains("another --seed") == has_enough_ink
@@ -1079,7 +1080,7 @@ test "a search that gives up suggests another seed, and fewer decoys unless ther
 test "an edited key refuses spares without blaming just my seed" with scenarios {
   with_tool(() => {
     expect run_command("out --seed 7").exit_code == 0
-    key = read_file("out/key.svg") else panic("no key")
+    key = saved_sheet("key.svg")
     note = `<text x="2" y="240">Collect the cards at the bell</text>`
     write_file("out/key.svg", key.replace("</title>\n", "</title>\n{note}\n"))
     expect run_command("out --seed 7 --spare B") == not_this_run("key.svg")
@@ -1099,7 +1100,7 @@ test "any edit below a sheet's opening is named as a cause, and a new folder the
     names = names_in("out").filter(name => name != "plan.txt")
     name = names[rng.below(names.size)]
     expect run_command("out {options} --spare {label}").exit_code == 0
-    spares = read_file("out/spares.svg") else panic("no spares")
+    spares = saved_sheet("spares.svg")
     sheet = read_file_bytes("out/{name}") else panic("no sheet")
     title = sheet.find_bytes("<title>") else panic("no title")
     from = title + rng.below(sheet.size - title)
