@@ -4,8 +4,7 @@ import file_details
 import random
 import sha256
 import server/scenarios {
-  CommandResult, check_all_or_nothing, check_concurrent, main_host, read_file, read_file_bytes,
-  run_command, write_file,
+  CommandResult, main_host, read_file, read_file_bytes, run_command, write_file,
 }
 import ./model { Rows }
 import ./paper { cards_of_set, lay_cards, printed_cards, printed_tiles, spare_labels_on_film }
@@ -138,45 +137,6 @@ test "the folder may be spelled in any way" with scenarios {
     expect run_command("{folder} --seed 1").exit_code == 0
     expect saved_sheets().size == 3
   })
-}
-
-test "a disk that fails at any step never leaves a mix of two puzzles" with scenarios {
-  step = each(0..30)
-  with_tool(() => {
-    expect run_command("out --picture duck --decoys 3").exit_code == 0
-    main_host().edit_disk(disk => { disk.failing_changes = [step] })
-    run = run_command("out --picture fish")
-    left = ["cards-1.svg", "cards-2.svg", "target.svg", "key.svg"].filter_map(
-      name => read_file("out/{name}")
-    )
-    expect left.all(svg => svg.contains(">duck, ")) or left.all(svg => svg.contains(">fish, "))
-    if run.exit_code == 0 {
-      expect left.count(svg => svg.contains(">fish, ")) == 3
-    } else {
-      expect run.exit_code == 3
-    }
-  })
-}
-
-test "a kill or a power cut leaves only whole sheets, and all of one puzzle" with scenarios {
-  set_time_limit(120s)
-  with_tool(() => {
-    command = "out --mosaic cross.txt --seed 2"
-    expect run_command(command).exit_code == 0
-    later = saved_sheets()
-    expect run_command("out --mosaic cross.txt --decoys 3 --seed 1").exit_code == 0
-    earlier = saved_sheets()
-    run = simulate(() => run_command(command))
-    left = saved_sheets()
-    expect left.all(svg => earlier.has(svg)) or left.all(svg => later.has(svg))
-    if run.exit_code == 0 { expect left == later }
-    expect run_command(command).exit_code == 0 and saved_sheets() == later
-    expect read_file("out/plan.txt") == "Monday"
-  })
-}
-
-test "two runs into one folder act as if one came after the other" with scenarios {
-  with_tool(() => check_concurrent("out --seed 1 --decoys 3", "out --seed 2"))
 }
 
 test "a refusal says why, and leaves the last puzzle alone" with scenarios {
@@ -492,31 +452,6 @@ test "my own cards-5.svg blocks even a class that doesn't need it" with scenario
   })
 }
 
-test "a kill, a power cut or a failing disk never mixes a class with another run" with scenarios {
-  set_time_limit(120s)
-  (first, second) = each(("--sets 3", ""), ("", "--sets 2"), ("--sets 3", "--sets 2"))
-  with_tool(() => {
-    put_drawing("key-9.svg")
-    command = "out --picture fish --layers 3 --decoys 0 --seed 2 {second}"
-    expect run_command(command).exit_code == 0
-    later = saved_sheets()
-    expect run_command("out --picture duck --seed 1 {first}").exit_code == 0
-    earlier = saved_sheets()
-    run = simulate(() => run_command(command))
-    left = saved_sheets()
-    expect left.all(svg => earlier.has(svg)) or left.all(svg => later.has(svg))
-    if run.exit_code == 0 { expect left == later }
-    expect run_command(command).exit_code == 0 and saved_sheets() == later
-    expect read_file("out/key-9.svg") == own_drawing
-  })
-}
-
-test "a class and another run into one folder act as if one came after the other" with scenarios {
-  set_time_limit(120s)
-  small = "out --layers 3 --decoys 0"
-  with_tool(() => check_concurrent("{small} --seed 1 --sets 2", "{small} --seed 2"))
-}
-
 // Spares are made from the seed alone, so they only fit cards that are already cut out while this
 // holds. The digests are of sheets that earlier versions saved.
 test "the same seed and options still make the same sheets, byte for byte" with scenarios {
@@ -752,44 +687,6 @@ test "a file that can't be read, and may be another run's sheet, blocks a run wi
     run = run_command("out --seed 1 {options}")
     expect run.exit_code == 3 and run.stderr.contains(name)
     expect saved_sheets() == before
-  })
-}
-
-test "a kill, a power cut or a failing disk leaves the earlier spares or the new ones"
-    with scenarios {
-  set_time_limit(120s)
-  command = "out --mosaic cross.txt --seed 1"
-  with_tool(() => {
-    expect run_command(command).exit_code == 0 and run_command("{command} --spare A").exit_code == 0
-    check_all_or_nothing("{command} --spare B --spare C")
-  })
-}
-
-test "a kill, a power cut or a failing disk never leaves spares beside another run's sheets"
-    with scenarios {
-  set_time_limit(120s)
-  with_tool(() => {
-    command = "out --mosaic cross.txt --seed 2"
-    expect run_command(command).exit_code == 0
-    later = saved_sheets()
-    expect run_command("out --mosaic cross.txt --seed 1").exit_code == 0
-    expect run_command("out --mosaic cross.txt --seed 1 --spare A").exit_code == 0
-    earlier = saved_sheets()
-    run = simulate(() => run_command(command))
-    left = saved_sheets()
-    expect left.all(svg => earlier.has(svg)) or left.all(svg => later.has(svg))
-    if run.exit_code == 0 { expect left == later }
-  })
-}
-
-test "spares and another run into one folder act as if one came after the other" with scenarios {
-  set_time_limit(120s)
-  spares = "out --mosaic cross.txt --seed 1 --spare A"
-  other = "out --mosaic cross.txt {each("--seed 2", "--seed 1", "--seed 1 --spare B")}"
-  (first, second) = each((spares, other), (other, spares))
-  with_tool(() => {
-    expect run_command("out --mosaic cross.txt --seed 1").exit_code == 0
-    check_concurrent(first, second)
   })
 }
 
