@@ -1,11 +1,12 @@
 // The command's options, summaries and refusals.
-import codec
 import random
-import sha256
 import server/scenarios { CommandResult, read_file, run_command, write_file }
 import ./model
 import ./paper { printed_tiles }
-import ./scene { mosaic_letters, refusal, saved_sheets, sets_option, with_tool, write_hut_and_flag }
+import ./scene {
+  mosaic_letters, names_in, refusal, saved_digest, saved_sheets, sets_option, with_tool,
+  write_hut_and_flag,
+}
 
 // What it makes and says
 
@@ -13,6 +14,10 @@ test "it says what it made and saved" with scenarios {
   with_tool(() => {
     expect run_command("out --picture duck --decoys 3 --seed 7") == CommandResult {
       stdout: "Made a puzzle: duck, seed 7, 4 of 7 cards\nSaved in out: cards-1.svg, cards-2.svg, target.svg, key.svg\n",
+    }
+
+    expect run_command("out --layers 6 --decoys 20 --seed -1") == CommandResult {
+      stdout: "Made a puzzle: tulip, seed -1, 6 of 26 cards\nSaved in out: cards-1.svg, cards-2.svg, cards-3.svg, cards-4.svg, cards-5.svg, target.svg, key.svg\n",
     }
   })
 }
@@ -61,6 +66,18 @@ test "without --sets, the last picture or mosaic is still the one that counts" w
   })
 }
 
+test "a loosely typed mosaic makes its puzzle, even after one that's missing" with scenarios {
+  with_tool(() => {
+    write_file("hut.txt", "C C R C C\r\nc r r r c\r\n\r\nRRRRR\r\ncybyc\r\nggggg\r\n")
+    expect run_command("out --mosaic gone.txt --mosaic hut.txt --layers 3 --seed 5")
+      == CommandResult {
+        stdout: "Made a puzzle: own mosaic, seed 5, 3 of 5 cards\nSaved in out: cards-1.svg, target.svg, key.svg\n",
+      }
+
+    expect saved_digest() == "69ac79416e8c1ace62cfaa3b8300cd190b1f5178e62870331d879933ab1b07aa"
+  })
+}
+
 test "the seed that it prints makes the same puzzle again" with scenarios {
   with_tool(() => {
     printed = run_command("first").stdout
@@ -83,6 +100,10 @@ test "the same seed and options still make the same sheets, byte for byte" with 
       "d96afeaea239dbac056913c6ddbbdd21e023d0f8e88d654df294a8520d95836b",
     ),
     (
+      "--layers 6 --decoys 20 --seed -1",
+      "d88ebf8ab5bcd7aada017d4be701e04b0df81be327e22ba38e3210a2ab0677ac",
+    ),
+    (
       "--sets 3 --decoys 3 --seed 7",
       "757449f1f8eb1c6889bce65a2d6a6b842d7a9d69b97b4615a45b2e7fcfadc758",
     ),
@@ -101,7 +122,7 @@ test "the same seed and options still make the same sheets, byte for byte" with 
   )
   with_tool(() => {
     expect run_command("out {options}").exit_code == 0
-    expect codec.hex(sha256.sha256(saved_sheets().join(""))) == digest
+    expect saved_digest() == digest
   })
 }
 
@@ -153,6 +174,27 @@ test "a class's refusal says why, and leaves the last run's sheets alone" with s
     }
 
     expect saved_sheets() == before
+  })
+}
+
+test "a refused run doesn't even make its folder" with scenarios {
+  (options, refused) = each(
+    (
+      "--sets 2 --mosaic hut.txt --mosaic typo.txt",
+      refusal(2, "typo.txt: line 3: 'x' isn't a color. Use . c m y r g b or k"),
+    ),
+    (
+      "--mosaic faint.txt --decoys 0",
+      refusal(1, "the picture has too few colored cells to put ink on every layer"),
+    ),
+    ("--mosaic night.txt --spare g", refusal(2, `--spare g: no card has the label "G"`)),
+  )
+  with_tool(() => {
+    write_hut_and_flag()
+    write_file("typo.txt", "rg\n\nbx\n")
+    write_file("faint.txt", "r.\nc.\n")
+    expect run_command("out/new {options} --seed 1") == refused
+    expect names_in("out") == ["plan.txt"]
   })
 }
 

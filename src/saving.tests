@@ -163,14 +163,6 @@ test "my own file blocks a class if it'd block a puzzle, or if its name is neede
   })
 }
 
-test "my own cards-5.svg blocks even a class that doesn't need it" with scenarios {
-  with_tool(() => {
-    put_drawing("cards-5.svg")
-    expect run_command("out --sets 2 --picture duck --seed 7").exit_code == 3
-    expect saved_sheets() == [own_drawing]
-  })
-}
-
 test "my own file blocks spares if it'd block a puzzle, or is named spares.svg" with scenarios {
   set_time_limit(120s)
   blocking = single_puzzle_names + ["spares.svg"]
@@ -181,6 +173,14 @@ test "my own file blocks spares if it'd block a puzzle, or is named spares.svg" 
     if not blocking.has(name) {
       expect saved_sheets() == before + [saved_sheet("spares.svg")]
     }
+  })
+}
+
+test "my own cards-5.svg blocks a class that doesn't need it, and my own spares.svg blocks spares"
+    with scenarios {
+  (name, options) = each(("cards-5.svg", "--sets 2 --picture duck"), ("spares.svg", "--spare A"))
+  with_tool(() => {
+    expect run_beside_drawing("out {options} --seed 7", name, is_blocking: true) == [own_drawing]
   })
 }
 
@@ -249,6 +249,7 @@ test "spares are refused in a folder that holds another puzzle or class" with sc
   (earlier, later) = each(
     ("--seed 1", "--seed 9 --spare A"),
     ("--seed 1", "--seed 1 --decoys 3 --spare A"),
+    ("--layers 6 --decoys 20 --seed -1", "--layers 6 --decoys 20 --seed 7 --spare Z"),
     ("--seed 1", "--seed 1 --sets 2 --spare 1A"),
     ("--seed 1 --sets 2", "--seed 1 --spare A"),
     ("--seed 1 --sets 2", "--seed 1 --sets 3 --spare 3A"),

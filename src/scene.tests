@@ -1,6 +1,8 @@
 // Helpers for the tests that run the real main on a simulated machine, and save in its folder
 // "out".
+import codec
 import io
+import sha256
 import server/scenarios { CommandResult, main_host, read_file, write_file }
 import ./main
 import ./model { Rows }
@@ -80,6 +82,8 @@ pub fn saved_sheet(name: Str) -> Text { read_file("out/{name}") else panic("no s
 
 // Whatever has a sheet's name, even if it's a drawing of my own.
 pub fn saved_sheets() -> List<Text> { any_run_names().filter_map(name => read_file("out/{name}")) }
+
+pub fn saved_digest() -> Text { codec.hex(sha256.sha256(saved_sheets().join(""))) }
 
 pub fn names_in(folder: Str) -> List<Text> {
   main_host().run_function(() => io.list_names("./{folder}"))
