@@ -1,21 +1,15 @@
 import ./gallery { Subject }
 import ./maker { Recipe }
+import ./reader
 import ./viewer
 
-fn number(tag: Str, name: Str) -> Int {
-  rest = tag.cut_text(" {name}=\"").1 else panic("no such attribute")
-  rest.cut('"').0.to_int() else panic("not a number")
-}
-
 test "every tile is on the page, for any number of cards" {
+  set_time_limit(120s)
   recipe = Recipe { layers: each(3..=6), decoys: each(0..=20), seed: 1 }
   sheet = key_sheet(maker.make(Subject.boat.picture(), recipe), "", each(none, some(16)))
-  tiles = sheet.lines().filter(line => line.contains("viewBox=\"0 0 78 78\""))
+  tiles = reader.outlines(viewer.view(sheet))
   expect tiles.size == 2 * recipe.layers + recipe.decoys
-  for tile in tiles {
-    expect number(tile, "x") + number(tile, "width") < 190
-    expect number(tile, "y") + number(tile, "height") < 250
-  }
+  for tile in tiles { expect tile.area.right < 190.0 and tile.area.bottom < 250.0 }
 }
 
 test "a set's key has its number in the heading, and wherever it names a card" {

@@ -25,11 +25,11 @@ pub table color_name(paint: Str) -> Str {
   else      => "unknown"
 }
 
-pub fn tiles(page: Page) -> List<Tile> {
-  outlines =
-    page.marks.filter(mark => mark.shape == :rect and mark.fill == "none" and mark.is_stroked)
-  outlines.map(outline => read_tile(page, outline))
+pub fn outlines(page: Page) -> List<Mark> {
+  page.marks.filter(mark => mark.shape == :rect and mark.fill == "none" and mark.is_stroked)
 }
+
+pub fn tiles(page: Page) -> List<Tile> { outlines(page).map(outline => read_tile(page, outline)) }
 
 fn read_tile(page: Page, outline: Mark) -> Tile {
   edge = outline.area
