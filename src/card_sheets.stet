@@ -2,6 +2,7 @@
 import markup
 import ./draw { tile_size }
 import ./puzzle { Puzzle }
+import ./targets { Origin }
 
 const columns = 2
 pub const per_sheet = 6
@@ -9,16 +10,16 @@ pub const per_sheet = 6
 // Enough for a card of each letter in so many puzzles.
 pub fn max_sheets(puzzles: Int) -> Int { (26 * puzzles).ceil_div(per_sheet) }
 
-// `source` names the picture that the card was made from. It isn't drawn.
-pub data CardTile { label: Text, source: Text, drawing: Html }
+// `origin` is that of the picture which the card was made from. It isn't drawn.
+pub data CardTile { label: Text, origin: Origin, drawing: Html }
 
-pub fn card_tiles(puzzle: Puzzle, source: Str, set: Int? = none) -> List<CardTile> {
-  claim every tile in result { tile.source == source }
+pub fn card_tiles(puzzle: Puzzle, origin: Origin, set: Int? = none) -> List<CardTile> {
+  claim every tile in result { tile.origin == origin }
 
   cards = puzzle.deck.cards
   List.filled_by(cards.size, card => {
     label = draw.label(set, card)
-    CardTile { label, source, drawing: draw.card_tile(cards[card], label, :upright) }
+    CardTile { label, origin, drawing: draw.card_tile(cards[card], label, :upright) }
   })
 }
 

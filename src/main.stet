@@ -7,14 +7,13 @@ import ./card_sheets { CardTile, card_sheets, card_tiles, max_sheets, per_sheet,
 import ./class { Class, SetCount, max_sets }
 import ./draw
 import ./gallery { Subject }
-import ./grid { Picture }
 import ./key_sheet { key_sheet }
 import ./kit { Kit }
 import ./maker { DecoyCount, Recipe, explain }
-import ./mosaic { MosaicError }
 import ./spares { printed_labels, spare_labels }
 import ./split { LayerCount }
 import ./target_sheet { target_sheet }
+import ./targets { Target, class_targets, puzzle_target }
 
 // Makes a puzzle of transparent cards that mix into a picture, and saves it in FOLDER as SVG
 // sheets. With --sets, repeat --picture or --mosaic for the sets to take in turn.
@@ -40,50 +39,10 @@ Options is cli.Cli {
   folder as "FOLDER", pictures as "--picture", mosaics as "--mosaic FILE", spares as "--spare LABEL"
 }
 
-// `name` is for the sheets, which have no room for a path, and `source` is for the summary of a
-// class or of spares.
-data Target { picture: Picture, name: Text, source: Text }
-
-fn gallery_target(subject: Subject) -> Target {
-  Target { picture: subject.picture(), name: subject.name, source: subject.name }
-}
-
-fn mosaic_target(file: cli.File) -> Target {
-  Target {
-    picture: mosaic.parse(io.read_text(file.path())),
-    name: "own mosaic",
-    source: file.text(),
-  }
-}
-
-// The whole gallery, starting from the picture that the seed chooses.
-fn gallery_from(seed: Int) -> List<Subject> {
-  first = seed.floor_mod(Subject.all.size)
-  Subject.all[first..].list() + Subject.all[..first].list()
-}
-
 // Returns a target for each set, or just one for a single puzzle.
-fn choose_targets(options: Options, seed: Int) -> List<Target> {
-  count = options.sets else {
-    if options.mosaics.last() is some(file) { return [mosaic_target(file)] }
-    return [gallery_target(options.pictures.last() else gallery_from(seed)[0])]
-  }
-
-  var targets = options.pictures.map(gallery_target)
-  for file in options.mosaics {
-    targets.push(mosaic_target(file) catch MosaicError(mistake) {
-      fail BadMosaic { path: file.text(), mistake }
-    })
-  }
-
-  if targets.is_empty() { targets = gallery_from(seed).map(gallery_target) }
-  List.filled_by(count, index => targets[index % targets.size])
-}
-
-type BadMosaic { path: Text, mistake: MosaicError }
-
-BadMosaic is Shown {
-  fn text(self) -> Text { "{@path}: {@mistake}" }
+fn Options.targets(self, seed: Int) -> List<Target> {
+  count = @sets else return [puzzle_target(@pictures, @mosaics, seed)]
+  class_targets(@pictures, @mosaics, seed, count)
 }
 
 const target_name = "target.svg"
@@ -136,13 +95,13 @@ fn decoy_warning(kit: Kit) -> Text? {
 
 fn puzzle_printout(target: Target, recipe: Recipe) -> Printout {
   // A card is named for the picture that it was made from.
-  claim before card_tiles(puzzle, source, _) {
-    puzzle.deck.target == target.picture and source == target.source
+  claim before card_tiles(puzzle, origin, _) {
+    puzzle.deck.target == target.picture and origin == target.origin
   }
 
   kit = maker.make(target.picture, recipe)
-  stamp = "{target.name}, {describe(recipe)}"
-  tiles = card_tiles(kit.puzzle, target.source)
+  stamp = "{target.origin.short_name()}, {describe(recipe)}"
+  tiles = card_tiles(kit.puzzle, target.origin)
   var files = film_files(tiles, stamp)
   files.push((target_name, target_sheet(kit.puzzle, stamp)))
   files.push((key_name, key_sheet(kit, stamp)))
@@ -154,11 +113,11 @@ fn puzzle_printout(target: Target, recipe: Recipe) -> Printout {
 
 fn class_printout(targets: [Target], recipe: Recipe) -> Printout {
   // A card is named for the picture that it was made from, which is its own set's.
-  claim before card_tiles(puzzle, source, numbered) {
+  claim before card_tiles(puzzle, origin, numbered) {
     numbered is some(number)
       and 1 <= number <= targets.size
       and puzzle.deck.target == targets[number - 1].picture
-      and source == targets[number - 1].source
+      and origin == targets[number - 1].origin
   }
 
   class = Class(targets.map(target => target.picture), recipe)
@@ -168,11 +127,11 @@ fn class_printout(targets: [Target], recipe: Recipe) -> Printout {
   var warnings = List<Text>()
   for index, kit in class.sets {
     set = index + 1
-    stamp = "{targets[index].name}, {describe(recipe)}"
-    tiles.append(card_tiles(kit.puzzle, targets[index].source, set))
+    stamp = "{targets[index].origin.short_name()}, {describe(recipe)}"
+    tiles.append(card_tiles(kit.puzzle, targets[index].origin, set))
     papers.push((set_target_name(index), target_sheet(kit.puzzle, stamp, set)))
     papers.push((set_key_name(index), key_sheet(kit, stamp, set)))
-    made.add("\nSet {set}: {targets[index].source}")
+    made.add("\nSet {set}: {targets[index].origin.name_or_path()}")
     if decoy_warning(kit) is some(warning) { warnings.push("set {set}: {warning}") }
   }
 
@@ -312,7 +271,7 @@ fn main() -> u8 {
 
   seed = options.seed else Random.below(1_000_000)
   recipe = Recipe { layers, decoys, seed }
-  targets = choose_targets(options, seed) catch e { return report(2, "{e}") }
+  targets = options.targets(seed) catch e { return report(2, "{e}") }
   printout = if options.sets is none {
     puzzle_printout(targets[0], recipe) catch e { return report(1, explain(e, decoys)) }
   } else {
@@ -332,7 +291,7 @@ fn main() -> u8 {
     (svg, spares) = spares_sheet(printout.tiles, labels, printout.stamp)
     save_spares(folder.path(), svg, printout.files) catch e { return report(3, "{e}") }
     count = spares.size.with_noun("spare card", "spare cards")
-    named = spares.map(spare => "{spare.label} ({spare.source})")
+    named = spares.map(spare => "{spare.label} ({spare.origin.name_or_path()})")
     print_summary("{count}: {named.join(", ")}", folder, spares_name)
   }
 

@@ -49,12 +49,6 @@ test "a class's summary names each set's picture, and counts the sheets" with sc
   })
 }
 
-test "with no picture named, the sets go round the gallery from the seed's" (seed: Int) {
-  names = Subject.all.map(subject => subject.name).sorted()
-  expect gallery_from(seed).map(subject => subject.name)
-    == List.filled_by(8, index => names[(seed.floor_mod(8) + index) % 8])
-}
-
 test "without --sets, the last picture or mosaic is still the one that counts" with scenarios {
   with_tool(() => {
     expect run_command("out --picture fish --picture duck --seed 7") == CommandResult {
