@@ -3,13 +3,16 @@ import cli
 import io
 import system
 import ./answers_sheet { answers_sheet }
-import ./card_sheets { CardTile, card_sheets, card_tiles, max_sheets, per_sheet, spares_sheet }
-import ./class { Class, SetCount, max_sets }
+import ./card_sheets { CardTile, card_sheets, card_tiles, per_sheet, spares_sheet }
+import ./class { Class, SetCount }
 import ./draw
 import ./gallery { Subject }
 import ./key_sheet { key_sheet }
 import ./kit { Kit }
 import ./maker { DecoyCount, Recipe, explain }
+import ./sheet_names {
+  all_names, answers_name, film_name, key_name, puzzle_names, spares_name, target_name,
+}
 import ./spares { printed_labels, spare_labels }
 import ./split { LayerCount }
 import ./target_sheet { target_sheet }
@@ -45,28 +48,6 @@ fn Options.targets(self, seed: Int) -> List<Target> {
   class_targets(@pictures, @mosaics, seed, count)
 }
 
-const target_name = "target.svg"
-const key_name = "key.svg"
-const answers_name = "answers.svg"
-const spares_name = "spares.svg"
-
-fn card_sheet_name(index: Int) -> Text { "cards-{index + 1}.svg" }
-fn set_target_name(index: Int) -> Text { "target-{index + 1}.svg" }
-fn set_key_name(index: Int) -> Text { "key-{index + 1}.svg" }
-
-// Every name that a single puzzle can have.
-fn puzzle_names() -> List<Text> {
-  List.filled_by(max_sheets(1), card_sheet_name) + [target_name, key_name]
-}
-
-// Every name that a class can have.
-fn class_names() -> List<Text> {
-  List.filled_by(max_sheets(max_sets), card_sheet_name)
-    + List.filled_by(max_sets, set_target_name)
-    + List.filled_by(max_sets, set_key_name)
-    + [answers_name]
-}
-
 // Each file's name and contents, and what the summary says was made and saved. `tiles` and `stamp`
 // are what's on the film, for spares to repeat. `warnings` are for when the files have been saved.
 data Printout {
@@ -84,7 +65,7 @@ fn describe(recipe: Recipe) -> Text {
 
 fn film_files(tiles: [CardTile], stamp: Str) -> List<(Text, Text)> {
   var files = List<(Text, Text)>()
-  for index, sheet in card_sheets(tiles, stamp) { files.push((card_sheet_name(index), sheet)) }
+  for index, sheet in card_sheets(tiles, stamp) { files.push((film_name(index + 1), sheet)) }
   files
 }
 
@@ -103,8 +84,8 @@ fn puzzle_printout(target: Target, recipe: Recipe) -> Printout {
   stamp = "{target.origin.short_name()}, {describe(recipe)}"
   tiles = card_tiles(kit.puzzle, target.origin)
   var files = film_files(tiles, stamp)
-  files.push((target_name, target_sheet(kit.puzzle, stamp)))
-  files.push((key_name, key_sheet(kit, stamp)))
+  files.push((target_name(none), target_sheet(kit.puzzle, stamp)))
+  files.push((key_name(none), key_sheet(kit, stamp)))
   saved = files.map(file => file.0).join(", ")
   var warnings = List<Text>()
   if decoy_warning(kit) is some(warning) { warnings.push(warning) }
@@ -129,8 +110,8 @@ fn class_printout(targets: [Target], recipe: Recipe) -> Printout {
     set = index + 1
     stamp = "{targets[index].origin.short_name()}, {describe(recipe)}"
     tiles.append(card_tiles(kit.puzzle, targets[index].origin, set))
-    papers.push((set_target_name(index), target_sheet(kit.puzzle, stamp, set)))
-    papers.push((set_key_name(index), key_sheet(kit, stamp, set)))
+    papers.push((target_name(set), target_sheet(kit.puzzle, stamp, set)))
+    papers.push((key_name(set), key_sheet(kit, stamp, set)))
     made.add("\nSet {set}: {targets[index].origin.name_or_path()}")
     if decoy_warning(kit) is some(warning) { warnings.push("set {set}: {warning}") }
   }
@@ -187,8 +168,7 @@ fn replace_sheets(path: Path, files: [(Text, Text)]) -> List<Text> {
 
   // Someone's own file blocks the run under these names. Under the others, it's left alone.
   reserved = puzzle_names() + files.map(file => file.0).filter(name => not puzzle_names().has(name))
-  others =
-    (class_names() + [spares_name]).filter(name => not reserved.has(name) and folder.exists(name))
+  others = all_names().filter(name => not reserved.has(name) and folder.exists(name))
   names = reserved + others.filter(name => holds_sheet(folder, name))
   check_replaceable(folder, names)
   for name in names { folder.remove(name) }
@@ -207,8 +187,8 @@ OtherSheet is Shown {
 // Fails if the folder has a sheet that isn't one of these files. Whole sheets are compared, since
 // two mosaics can have the same stamp. Earlier spares don't count, as they're about to be replaced.
 fn check_same_run(folder: io.Folder, files: [(Text, Text)]) {
-  for name in puzzle_names() + class_names() {
-    if not holds_sheet(folder, name) { continue }
+  for name in all_names() {
+    if name == spares_name or not holds_sheet(folder, name) { continue }
     sheet = folder.read(name)
     if not files.any(file => file.1.bytes == sheet) { fail OtherSheet { name } }
   }
