@@ -33,11 +33,13 @@ pub fn card_sheets(tiles: [CardTile], stamp: Str) -> List<Text> {
   sheets
 }
 
-// Prints the tiles that have these labels again. Returns the sheet, and the tiles that are on it.
-pub fn spares_sheet(tiles: [CardTile], labels: [Text], stamp: Str) -> (Text, List<CardTile>) {
+pub data SparesSheet { svg: Text, tiles: List<CardTile> }
+
+// Prints the tiles that have these labels again.
+pub fn spares_sheet(tiles: [CardTile], labels: [Text], stamp: Str) -> SparesSheet {
   claim any film_sheet(_, _, spares) returned svg {
-    svg == result.0
-      and spares == result.1
+    svg == result.svg
+      and spares == result.tiles
       and spares.map(spare => spare.label) == labels
       and every spare in spares { tiles.has(spare) }
   }
@@ -46,7 +48,7 @@ pub fn spares_sheet(tiles: [CardTile], labels: [Text], stamp: Str) -> (Text, Lis
     tiles.first_where(tile => tile.label == label) else panic("every label is on a card")
   })
 
-  (film_sheet("Spare cards", stamp, spares), spares)
+  SparesSheet { svg: film_sheet("Spare cards", stamp, spares), tiles: spares }
 }
 
 fn film_sheet(title: Str, stamp: Str, tiles: [CardTile]) -> Text {

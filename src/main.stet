@@ -2,20 +2,15 @@
 import cli
 import io
 import system
-import ./answers_sheet { answers_sheet }
-import ./card_sheets { CardTile, card_sheets, card_tiles, per_sheet, spares_sheet }
-import ./class { Class, SetCount }
+import ./card_sheets { per_sheet }
+import ./class { SetCount }
 import ./draw
 import ./gallery { Subject }
-import ./key_sheet { key_sheet }
-import ./kit { Kit }
 import ./maker { DecoyCount, Recipe, explain }
-import ./sheet_names {
-  all_names, answers_name, film_name, key_name, puzzle_names, spares_name, target_name,
-}
+import ./printout { Sheet, Summary, class_printout, puzzle_printout }
+import ./sheet_names { all_names, puzzle_names, spares_name }
 import ./spares { printed_labels, spare_labels }
 import ./split { LayerCount }
-import ./target_sheet { target_sheet }
 import ./targets { Target, class_targets, puzzle_target }
 
 // Makes a puzzle of transparent cards that mix into a picture, and saves it in FOLDER as SVG
@@ -48,81 +43,6 @@ fn Options.targets(self, seed: Int) -> List<Target> {
   class_targets(@pictures, @mosaics, seed, count)
 }
 
-// Each file's name and contents, and what the summary says was made and saved. `tiles` and `stamp`
-// are what's on the film, for spares to repeat. `warnings` are for when the files have been saved.
-data Printout {
-  files: List<(Text, Text)>,
-  made: Text,
-  saved: Text,
-  tiles: List<CardTile>,
-  stamp: Text,
-  warnings: List<Text>,
-}
-
-fn describe(recipe: Recipe) -> Text {
-  "seed {recipe.seed}, {recipe.layers} of {recipe.layers + recipe.decoys} cards"
-}
-
-fn film_files(tiles: [CardTile], stamp: Str) -> List<(Text, Text)> {
-  var files = List<(Text, Text)>()
-  for index, sheet in card_sheets(tiles, stamp) { files.push((film_name(index + 1), sheet)) }
-  files
-}
-
-fn decoy_warning(kit: Kit) -> Text? {
-  if not kit.is_lopsided() { return none }
-  "all {kit.near_misses.size} decoys imitate one card, which makes the puzzle easier. Another --seed may help"
-}
-
-fn puzzle_printout(target: Target, recipe: Recipe) -> Printout {
-  // A card is named for the picture that it was made from.
-  claim before card_tiles(puzzle, origin, _) {
-    puzzle.deck.target == target.picture and origin == target.origin
-  }
-
-  kit = maker.make(target.picture, recipe)
-  stamp = "{target.origin.short_name()}, {describe(recipe)}"
-  tiles = card_tiles(kit.puzzle, target.origin)
-  var files = film_files(tiles, stamp)
-  files.push((target_name(none), target_sheet(kit.puzzle, stamp)))
-  files.push((key_name(none), key_sheet(kit, stamp)))
-  saved = files.map(file => file.0).join(", ")
-  var warnings = List<Text>()
-  if decoy_warning(kit) is some(warning) { warnings.push(warning) }
-  Printout { files, made: "a puzzle: {stamp}", saved, tiles, stamp, warnings }
-}
-
-fn class_printout(targets: [Target], recipe: Recipe) -> Printout {
-  // A card is named for the picture that it was made from, which is its own set's.
-  claim before card_tiles(puzzle, origin, numbered) {
-    numbered is some(number)
-      and 1 <= number <= targets.size
-      and puzzle.deck.target == targets[number - 1].picture
-      and origin == targets[number - 1].origin
-  }
-
-  class = Class(targets.map(target => target.picture), recipe)
-  class_stamp = "{describe(recipe)} each"
-  count = class.sets.size
-  var tiles = List<CardTile>(), papers = List<(Text, Text)>(), made = "{count} sets: {class_stamp}"
-  var warnings = List<Text>()
-  for index, kit in class.sets {
-    set = index + 1
-    stamp = "{targets[index].origin.short_name()}, {describe(recipe)}"
-    tiles.append(card_tiles(kit.puzzle, targets[index].origin, set))
-    papers.push((target_name(set), target_sheet(kit.puzzle, stamp, set)))
-    papers.push((key_name(set), key_sheet(kit, stamp, set)))
-    made.add("\nSet {set}: {targets[index].origin.name_or_path()}")
-    if decoy_warning(kit) is some(warning) { warnings.push("set {set}: {warning}") }
-  }
-
-  papers.push((answers_name, answers_sheet(class, class_stamp)))
-  film = film_files(tiles, class_stamp)
-  sheets = film.size.with_noun("sheet", "sheets")
-  saved = "{sheets} of film, {count} targets, {count} keys and {answers_name}"
-  Printout { files: film + papers, made, saved, tiles, stamp: class_stamp, warnings }
-}
-
 type NotASheet { name: Text }
 
 NotASheet is Shown {
@@ -146,7 +66,7 @@ fn holds_sheet(folder: io.Folder, name: Str) -> Bool {
 
 // An earlier run's sheets all go first, so that not even a failure leaves a mix of two runs.
 // Returns the names that another run's sheets could have, and under which something else was left.
-fn replace_sheets(path: Path, files: [(Text, Text)]) -> List<Text> {
+fn replace_sheets(path: Path, sheets: [Sheet]) -> List<Text> {
   claim before io.Folder.remove(_, name) {
     any check_replaceable(_, checked) returned _ { checked.has(name) }
   }
@@ -167,12 +87,13 @@ fn replace_sheets(path: Path, files: [(Text, Text)]) -> List<Text> {
   _lock = folder.lock()
 
   // Someone's own file blocks the run under these names. Under the others, it's left alone.
-  reserved = puzzle_names() + files.map(file => file.0).filter(name => not puzzle_names().has(name))
+  reserved =
+    puzzle_names() + sheets.map(sheet => sheet.name).filter(name => not puzzle_names().has(name))
   others = all_names().filter(name => not reserved.has(name) and folder.exists(name))
   names = reserved + others.filter(name => holds_sheet(folder, name))
   check_replaceable(folder, names)
   for name in names { folder.remove(name) }
-  for (name, svg) in files { folder.save(name, svg) }
+  for sheet in sheets { folder.save(sheet.name, sheet.svg) }
   others.filter(name => not names.has(name))
 }
 
@@ -184,22 +105,22 @@ OtherSheet is Shown {
   }
 }
 
-// Fails if the folder has a sheet that isn't one of these files. Whole sheets are compared, since
+// Fails if the folder has a sheet that isn't one of these. Whole sheets are compared, since
 // two mosaics can have the same stamp. Earlier spares don't count, as they're about to be replaced.
-fn check_same_run(folder: io.Folder, files: [(Text, Text)]) {
+fn check_same_run(folder: io.Folder, sheets: [Sheet]) {
   for name in all_names() {
     if name == spares_name or not holds_sheet(folder, name) { continue }
-    sheet = folder.read(name)
-    if not files.any(file => file.1.bytes == sheet) { fail OtherSheet { name } }
+    saved = folder.read(name)
+    if not sheets.any(sheet => sheet.svg.bytes == saved) { fail OtherSheet { name } }
   }
 }
 
-// Saves a sheet of spares for the run that makes `files`, and changes nothing else.
-fn save_spares(path: Path, svg: Str, files: [(Text, Text)]) {
+// Saves a sheet of spares for the run that makes `sheets`, and changes nothing else.
+fn save_spares(path: Path, svg: Str, sheets: [Sheet]) {
   claim before io.Folder.save(_, name) {
     name == spares_name
       and any check_replaceable(_, checked) returned _ { checked.has(name) }
-      and any check_same_run(_, compared) returned _ { compared == files }
+      and any check_same_run(_, compared) returned _ { compared == sheets }
   }
 
   claim never uses files except [
@@ -212,13 +133,13 @@ fn save_spares(path: Path, svg: Str, files: [(Text, Text)]) {
   folder = io.Folder.open_or_create(path)
   _lock = folder.lock()
   check_replaceable(folder, puzzle_names() + [spares_name])
-  check_same_run(folder, files)
+  check_same_run(folder, sheets)
   folder.save(spares_name, svg)
 }
 
-fn print_summary(made: Str, folder: cli.File, saved: Str) {
-  Console.print("Made {made}")
-  Console.print("Saved in {folder.text()}: {saved}")
+fn print_summary(summary: Summary, folder: cli.File) {
+  Console.print("Made {summary.made}")
+  Console.print("Saved in {folder.text()}: {summary.saved}")
 }
 
 fn warn(message: Str) { Log.line("panes: {system.unquoted_line(message)}") }
@@ -261,18 +182,16 @@ fn main() -> u8 {
   }
 
   if labels.is_empty() {
-    left = replace_sheets(folder.path(), printout.files) catch e { return report(3, "{e}") }
+    left = replace_sheets(folder.path(), printout.sheets) catch e { return report(3, "{e}") }
 
     // The warnings go first, since a summary that can't be printed may end the program.
     for name in left { warn("left {name}, which isn't one of this run's sheets") }
     for warning in printout.warnings { warn(warning) }
-    print_summary(printout.made, folder, printout.saved)
+    print_summary(printout.summary, folder)
   } else {
-    (svg, spares) = spares_sheet(printout.tiles, labels, printout.stamp)
-    save_spares(folder.path(), svg, printout.files) catch e { return report(3, "{e}") }
-    count = spares.size.with_noun("spare card", "spare cards")
-    named = spares.map(spare => "{spare.label} ({spare.origin.name_or_path()})")
-    print_summary("{count}: {named.join(", ")}", folder, spares_name)
+    spares = printout.cards.spares(labels)
+    save_spares(folder.path(), spares.svg, printout.sheets) catch e { return report(3, "{e}") }
+    print_summary(spares.summary, folder)
   }
 
   0
