@@ -1,14 +1,13 @@
-// The command line: chooses the pictures, makes a puzzle or a class of them, and saves the sheets.
+// The command line: reads the options, calls each step in turn, and says how it went.
 import cli
 import io
 import system
 import ./card_sheets { per_sheet }
 import ./class { SetCount }
-import ./draw
 import ./gallery { Subject }
 import ./maker { DecoyCount, Recipe, explain }
-import ./printout { Sheet, Summary, class_printout, puzzle_printout }
-import ./sheet_names { all_names, puzzle_names, spares_name }
+import ./printout { Summary, class_printout, puzzle_printout }
+import ./saving { replace_sheets, save_spares }
 import ./spares { printed_labels, spare_labels }
 import ./split { LayerCount }
 import ./targets { Target, class_targets, puzzle_target }
@@ -41,100 +40,6 @@ Options is cli.Cli {
 fn Options.targets(self, seed: Int) -> List<Target> {
   count = @sets else return [puzzle_target(@pictures, @mosaics, seed)]
   class_targets(@pictures, @mosaics, seed, count)
-}
-
-type NotASheet { name: Text }
-
-NotASheet is Shown {
-  fn text(self) -> Text {
-    "{@name} isn't a puzzle's sheet. Move it, or choose another folder"
-  }
-}
-
-// Fails unless each name is free or holds a sheet, since a key.svg may be someone's own drawing.
-fn check_replaceable(folder: io.Folder, names: [Text]) {
-  for name in names {
-    if folder.exists(name) and not draw.is_page(folder.read(name)) { fail NotASheet { name } }
-  }
-}
-
-// A file that can't be read may be a sheet, so that's a failure and not a no.
-fn holds_sheet(folder: io.Folder, name: Str) -> Bool {
-  if folder.stat(name)?.kind != :file { return false }
-  folder.open(name).read_exact(0, draw.page_opening().size) is some(start) and draw.is_page(start)
-}
-
-// An earlier run's sheets all go first, so that not even a failure leaves a mix of two runs.
-// Returns the names that another run's sheets could have, and under which something else was left.
-fn replace_sheets(path: Path, sheets: [Sheet]) -> List<Text> {
-  claim before io.Folder.remove(_, name) {
-    any check_replaceable(_, checked) returned _ { checked.has(name) }
-  }
-
-  claim before io.Folder.save(_, name) {
-    any check_replaceable(_, checked) returned _ { checked.has(name) }
-  }
-
-  claim never uses files except [
-    files.read,
-    io.Folder.open_or_create,
-    io.Folder.lock,
-    io.Folder.remove,
-    io.Folder.save,
-  ]
-
-  folder = io.Folder.open_or_create(path)
-  _lock = folder.lock()
-
-  // Someone's own file blocks the run under these names. Under the others, it's left alone.
-  reserved =
-    puzzle_names() + sheets.map(sheet => sheet.name).filter(name => not puzzle_names().has(name))
-  others = all_names().filter(name => not reserved.has(name) and folder.exists(name))
-  names = reserved + others.filter(name => holds_sheet(folder, name))
-  check_replaceable(folder, names)
-  for name in names { folder.remove(name) }
-  for sheet in sheets { folder.save(sheet.name, sheet.svg) }
-  others.filter(name => not names.has(name))
-}
-
-type OtherSheet { name: Text }
-
-OtherSheet is Shown {
-  fn text(self) -> Text {
-    "{@name} is from another puzzle or class, or has been edited. Give the seed and options that made it, or save the spares in a new folder"
-  }
-}
-
-// Fails if the folder has a sheet that isn't one of these. Whole sheets are compared, since
-// two mosaics can have the same stamp. Earlier spares don't count, as they're about to be replaced.
-fn check_same_run(folder: io.Folder, sheets: [Sheet]) {
-  for name in all_names() {
-    if name == spares_name or not holds_sheet(folder, name) { continue }
-    saved = folder.read(name)
-    if not sheets.any(sheet => sheet.svg.bytes == saved) { fail OtherSheet { name } }
-  }
-}
-
-// Saves a sheet of spares for the run that makes `sheets`, and changes nothing else.
-fn save_spares(path: Path, svg: Str, sheets: [Sheet]) {
-  claim before io.Folder.save(_, name) {
-    name == spares_name
-      and any check_replaceable(_, checked) returned _ { checked.has(name) }
-      and any check_same_run(_, compared) returned _ { compared == sheets }
-  }
-
-  claim never uses files except [
-    files.read,
-    io.Folder.open_or_create,
-    io.Folder.lock,
-    io.Folder.save,
-  ]
-
-  folder = io.Folder.open_or_create(path)
-  _lock = folder.lock()
-  check_replaceable(folder, puzzle_names() + [spares_name])
-  check_same_run(folder, sheets)
-  folder.save(spares_name, svg)
 }
 
 fn print_summary(summary: Summary, folder: cli.File) {
