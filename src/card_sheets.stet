@@ -1,14 +1,18 @@
 // The sheets of cards, to print on film and cut out.
 import markup
-import ./draw { tile_size }
+import ./draw { column_left, max_cards, tile_columns, tile_size, title_y }
 import ./puzzle { Puzzle }
 import ./targets { Origin }
 
-const columns = 2
-pub const per_sheet = 6
+// Three rows only just fit below the title, so they're closer than the columns.
+const rows = 3
+const row_gap = 2
+const top = title_y + 4
+
+pub const per_sheet = rows * tile_columns
 
 // Enough for a card of each letter in so many puzzles.
-pub fn max_sheets(puzzles: Int) -> Int { (26 * puzzles).ceil_div(per_sheet) }
+pub fn max_sheets(puzzles: Int) -> Int { (max_cards * puzzles).ceil_div(per_sheet) }
 
 // `origin` is that of the picture which the card was made from. It isn't drawn.
 pub data CardTile { label: Text, origin: Origin, drawing: Html }
@@ -56,8 +60,8 @@ fn film_sheet(title: Str, stamp: Str, tiles: [CardTile]) -> Text {
 
   var placed = List<Html>()
   for slot, tile in tiles {
-    x = 14 + (slot % columns) * (tile_size + 6)
-    y = 11 + (slot / columns) * (tile_size + 2)
+    x = column_left(slot % tile_columns)
+    y = top + (slot / tile_columns) * (tile_size + row_gap)
     placed.push(draw.place(x, y, tile_size, tile.drawing))
   }
 

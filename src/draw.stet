@@ -7,11 +7,26 @@ import ./grid { Card, Picture, Pose, Side }
 pub const page_width = 190
 const page_height = 250
 
+// How far in from the page's sides its text starts and ends.
+pub const page_margin = 2
+
+// The baseline of the title and the stamp. A sheet's own parts go below it.
+pub const title_y = 7
+
 // A card or a picture is drawn as a tile: its cells, with an even margin so that cut cards line up
 // in any pose.
 pub const tile_size = 78
 const margin = 6
 const cells_size = tile_size - 2 * margin
+
+// Full-size tiles go in two columns, centered on the page, with room to cut between them.
+pub const tile_columns = 2
+const column_gap = 6
+
+pub fn column_left(column: Int) -> Int {
+  width = tile_columns * tile_size + (tile_columns - 1) * column_gap
+  (page_width - width) / 2 + column * (tile_size + column_gap)
+}
 
 // What process inks look like on paper.
 pub table paint(color: Color) -> Str {
@@ -25,11 +40,15 @@ pub table paint(color: Color) -> Str {
   :black   => "#231f20"
 }
 
+// Each card of a puzzle has a letter of its own.
+const letters = "ABCDEFGHIJKLMNOPQRSTUVWXYZ"
+pub const max_cards = letters.size
+
 // A card's letter, after the number of its set if it's one of a class's.
 pub fn label(set: Int?, card: Int) -> Text {
-  require 0 <= card < 26
+  require 0 <= card < max_cards
 
-  letter = Char(u8('A') + u8(card))
+  letter = Char(letters[card])
   if set is some(number) { "{number}{letter}" } else { "{letter}" }
 }
 
@@ -44,8 +63,8 @@ pub fn page(title: Str, stamp: Str, parts: [Html]) -> Text {
       viewBox="0 0 {page_width} {page_height}" font-family="Helvetica, Arial, sans-serif" fill="#231f20"
       style="background: white">
     <title>{title}</title>
-    <text x="2" y="7" font-size="5.5" font-weight="bold">{title}</text>
-    <text x="{page_width - 2}" y="7" font-size="2.8" text-anchor="end" fill="#666">{stamp}</text>
+    <text x="{page_margin}" y="{title_y}" font-size="5.5" font-weight="bold">{title}</text>
+    <text x="{page_width - page_margin}" y="{title_y}" font-size="2.8" text-anchor="end" fill="#666">{stamp}</text>
     {parts}</svg>
 
     """
@@ -65,6 +84,11 @@ pub fn text(x: Int, y: Int, words: Str) -> Html {
   "<text x='{x}' y='{y}' font-size='4'>{words}</text>\n"
 }
 
+// Lines of text at the left of the page, with the first one's baseline at y.
+pub fn paragraph(y: Int, line_height: Int, lines: [Text]) -> Html {
+  Html.join(List.filled_by(lines.size, row => text(page_margin, y + row * line_height, lines[row])))
+}
+
 // Small text, centered on x.
 pub fn caption(x: Int, y: Int, words: Str, font_size: F64 = 3.2) -> Html {
   "<text x='{x}' y='{y}' font-size='{font_size}' text-anchor='middle'>{words}</text>\n"
@@ -79,7 +103,8 @@ pub fn place(x: Int, y: Int, size: Int, tile: Html) -> Html {
     """
 }
 
-// The label sits off center, so that it shows how the card is turned and whether it's flipped.
+// The label sits off center, so that it shows how the card is turned and whether it's flipped. It
+// and its pointer stay in the top margin, clear of the cells.
 pub fn card_tile(card: Card, name: Str, pose: Pose) -> Html {
   colors = Picture { side: card.side, cells: card.cells.map(film => mix(:white, film)) }
   middle = tile_size / 2
