@@ -89,8 +89,10 @@ pub fn paragraph(y: Int, line_height: Int, lines: [Text]) -> Html {
   Html.join(List.filled_by(lines.size, row => text(page_margin, y + row * line_height, lines[row])))
 }
 
+pub const caption_font_size = 3.2
+
 // Small text, centered on x.
-pub fn caption(x: Int, y: Int, words: Str, font_size: F64 = 3.2) -> Html {
+pub fn caption(x: Int, y: Int, words: Str, font_size: F64 = caption_font_size) -> Html {
   "<text x='{x}' y='{y}' font-size='{font_size}' text-anchor='middle'>{words}</text>\n"
 }
 
