@@ -31,8 +31,8 @@ pub fn answers_sheet(class: Class, stamp: Str) -> Text {
 
 fn answer_labels(puzzle: Puzzle, set: Int) -> List<Text> {
   var labels = List<Text>()
-  for card, pose in puzzle.answer {
-    if pose is not none { labels.push(label(set, card)) }
+  for card, is_in in puzzle.selection() {
+    if is_in { labels.push(label(set, card)) }
   }
 
   labels

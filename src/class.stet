@@ -14,9 +14,9 @@ pub type Class { pub readonly sets: List<Kit> }
   claim every index, kit in @sets {
     every card in kit.puzzle.deck.cards { is_new(card, @sets[..index]) }
   }
-  // No answer's letters come round again while another choice has been used less.
+  // No answer's letters come round again while another selection has been used less.
   claim every index, kit in @sets {
-    is_least_used(kit.puzzle.choice(), @sets[..index].map(earlier => earlier.puzzle.choice()))
+    is_least_used(kit.puzzle.selection(), @sets[..index].map(earlier => earlier.puzzle.selection()))
   }
 
 // Sets are numbered from 1.
@@ -29,7 +29,7 @@ pub fn Class.new(targets: [Picture], recipe: Recipe) -> Class {
   claim if succeeds {
     every kit in result.sets {
       kit.puzzle.deck.cards.size == recipe.layers + recipe.decoys
-        and kit.puzzle.answer.count(choice => choice is not none) == recipe.layers
+        and kit.puzzle.layer_count() == recipe.layers
     }
   }
 

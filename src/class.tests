@@ -12,7 +12,8 @@ fn expect_no_shared_card(class: Class) {
   }
 }
 
-// Within a round, which has a set for each possible choice, no two answers have the same letters.
+// Within a round, which has a set for each possible selection, no two answers have the same
+// letters.
 fn expect_answers_in_rounds(class: Class, recipe: Recipe) {
   var round_size = 1
   for step in 1..=recipe.layers { round_size = round_size * (recipe.decoys + step) / step }
@@ -33,7 +34,7 @@ test "any picture of the gallery makes any class" (
   expect_answers_in_rounds(class, recipe)
 }
 
-test "with few choices of letters, each is used once before any comes round again" {
+test "with few selections of letters, each is used once before any comes round again" {
   set_time_limit(120s)
   recipe = Recipe { layers: each(3..=6), decoys: each(0..=3), seed: each(0..3) }
   expect_answers_in_rounds(Class(List.filled(16, Subject.duck.picture()), recipe), recipe)

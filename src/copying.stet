@@ -1,7 +1,7 @@
 // The rules that keep one table of a class from copying another.
 import ./grid { Card, Pose, likeness_carries_over, posed, shows }
 import ./kit { Kit }
-import ./puzzle { Choice }
+import ./puzzle { Selection }
 
 // Whether no turn or flip makes a card of these sets look like this one.
 pub spec fn is_new(face: Card, kits: [Kit]) -> Bool {
@@ -45,33 +45,36 @@ pub proof fn new_in_every_pose(printed: Card, pose: Pose, face: Card, kits: [Kit
   }
 }
 
-// Whether no other choice of as many letters has been used less often than this one.
-pub spec fn is_least_used(choice: [Bool], used: [Choice]) -> Bool {
-  every other: Choice {
-    if other.size == choice.size and other.count(is_in => is_in) == choice.count(is_in => is_in) {
-      used.count(earlier => earlier == choice) <= used.count(earlier => earlier == other)
+// Whether no other selection of as many letters has been used less often than this one.
+pub spec fn is_least_used(selection: [Bool], used: [Selection]) -> Bool {
+  every other: Selection {
+    if other.size == selection.size
+        and other.count(is_in => is_in) == selection.count(is_in => is_in) {
+      used.count(earlier => earlier == selection) <= used.count(earlier => earlier == other)
     }
   }
 }
 
-// Whether this choice may be the next answer, after those that were used.
-pub fn is_due(choice: Choice, used: [Choice]) -> Bool {
-  claim if result { is_least_used(choice, used) }
+// Whether this selection may be the next answer, after those that were used.
+pub fn is_due(selection: Selection, used: [Selection]) -> Bool {
+  claim if result { is_least_used(selection, used) }
 
-  times = used.count(earlier => earlier == choice)
-  times == 0 or all_choices(choice.size, choice.count(is_in => is_in))
+  times = used.count(earlier => earlier == selection)
+  times == 0 or all_selections(selection.size, selection.count(is_in => is_in))
     .all(other => { times <= used.count(earlier => earlier == other) })
 }
 
-fn all_choices(cards: Size, chosen: Int) -> List<Choice> {
-  claim every choice: Choice {
-    if choice.size == cards and choice.count(is_in => is_in) == chosen { result.has(choice) }
+fn all_selections(cards: Size, chosen: Int) -> List<Selection> {
+  claim every selection: Selection {
+    if selection.size == cards and selection.count(is_in => is_in) == chosen {
+      result.has(selection)
+    }
   }
 
   if not 0 <= chosen <= cards { return [] }
   if cards == 0 { return [[]] }
-  all_choices(cards - 1, chosen).map(choice => choice + [false])
-    + all_choices(cards - 1, chosen - 1).map(choice => choice + [true])
+  all_selections(cards - 1, chosen).map(selection => selection + [false])
+    + all_selections(cards - 1, chosen - 1).map(selection => selection + [true])
 }
 
-expect all_choices(3, 2) == [[true, true, false], [true, false, true], [false, true, true]]
+expect all_selections(3, 2) == [[true, true, false], [true, false, true], [false, true, true]]

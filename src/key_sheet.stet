@@ -58,13 +58,13 @@ const caption_gap = 2
 
 // Draws a column for each card of the answer, and returns where they end.
 fn add_steps(edit parts: List<Html>, puzzle: Puzzle, set: Int?, top: Int) -> Int {
-  columns = Columns(puzzle.answer.count(choice => choice is not none))
+  columns = Columns(puzzle.layer_count())
   card_top = top + line_height + caption_gap
   picture_top = card_top + columns.size + line_height + caption_gap
   heading_width = if set is none { step_heading_width } else { numbered_step_heading_width }
   var step = 0
-  for card, choice in puzzle.answer {
-    pose = choice else continue
+  for card, placement in puzzle.answer {
+    pose = placement else continue
     x = columns.left(step)
     middle = columns.middle(step)
     so_far = puzzle.deck.stack(puzzle.answer[..card + 1])

@@ -4,7 +4,7 @@ import ./color { blend, order_never_matters }
 import ./decoy { is_near_copy }
 import ./grid { Card, Picture, Pose, shows }
 import ./puzzle { Puzzle }
-import ./solver { Deck, films_at }
+import ./solver { Deck, Placement, films_at }
 
 // The decoy, in this pose, almost stands in for the card that it `replaces`. Both index the deck.
 pub data NearMiss { decoy: Int, pose: Pose, replaces: Int }
@@ -27,21 +27,21 @@ pub fn Kit.is_lopsided(self) -> Bool {
 }
 
 // Whether each card that the answer leaves out has a near miss.
-pub spec fn covers_the_decoys(near_misses: [NearMiss], answer: [Pose?]) -> Bool {
-  every card, choice in answer {
-    choice is not none or any miss in near_misses { miss.decoy == card }
+pub spec fn covers_the_decoys(near_misses: [NearMiss], answer: [Placement]) -> Bool {
+  every card, placement in answer {
+    placement is not none or any miss in near_misses { miss.decoy == card }
   }
 }
 
 // Whether it puts a card from outside the answer in place of one of the answer's.
-pub spec fn NearMiss.is_swap(self, answer: [Pose?]) -> Bool {
+pub spec fn NearMiss.is_swap(self, answer: [Placement]) -> Bool {
   0 <= @decoy < answer.size
     and answer[@decoy] is none
     and 0 <= @replaces < answer.size
     and answer[@replaces] is not none
 }
 
-pub spec fn NearMiss.swapped(self, answer: [Pose?]) -> [Pose?] {
+pub spec fn NearMiss.swapped(self, answer: [Placement]) -> [Placement] {
   require @is_swap(answer)
 
   answer.with_item_at(@replaces, none).with_item_at(@decoy, some(@pose))
@@ -52,7 +52,7 @@ pub spec fn NearMiss.almost_fits(self, puzzle: Puzzle) -> Bool {
   @is_swap(puzzle.answer) and 1 <= wrong_cells(puzzle.deck, @swapped(puzzle.answer)) <= 2
 }
 
-spec fn wrong_cells(deck: Deck, plan: [Pose?]) -> Int {
+spec fn wrong_cells(deck: Deck, plan: [Placement]) -> Int {
   require plan.size == deck.cards.size
 
   wanted = deck.target.cells
@@ -75,7 +75,13 @@ pub fn NearMiss.picture(self, puzzle: Puzzle) -> Picture {
 }
 
 // Whether the swap puts down what `fake` shows, and takes away what `layer` shows.
-pub spec fn NearMiss.exchanges(self, deck: Deck, answer: [Pose?], fake: Card, layer: Card) -> Bool {
+pub spec fn NearMiss.exchanges(
+  self,
+  deck: Deck,
+  answer: [Placement],
+  fake: Card,
+  layer: Card,
+) -> Bool {
   answer.size == deck.cards.size
     and @is_swap(answer)
     and shows(deck.cards[@decoy], @pose, fake)

@@ -4,7 +4,7 @@ import ./copying { is_due, is_least_used, is_new, new_in_every_pose, printed_fac
 import ./decoy { Decoy, decoys, make_room }
 import ./grid { Card, Picture, Pose, turned_away }
 import ./kit { Kit, NearMiss, a_near_copy_almost_fits, covers_the_decoys }
-import ./puzzle { Choice, Puzzle }
+import ./puzzle { Selection, Puzzle }
 import ./solver { Deck, Plan }
 import ./split { LayerCount, ink_count, shuffled_indexes, split }
 
@@ -34,7 +34,7 @@ pub fn make(target: Picture, recipe: Recipe, earlier: [Kit] = []) -> Kit {
   claim if succeeds { result.puzzle.deck.target == target }
   claim if succeeds {
     result.puzzle.deck.cards.size == recipe.layers + recipe.decoys
-      and result.puzzle.answer.count(choice => choice is not none) == recipe.layers
+      and result.puzzle.layer_count() == recipe.layers
       and result.near_misses.size == recipe.decoys
   }
 
@@ -43,7 +43,7 @@ pub fn make(target: Picture, recipe: Recipe, earlier: [Kit] = []) -> Kit {
   }
 
   claim if succeeds {
-    is_least_used(result.puzzle.choice(), earlier.map(kit => kit.puzzle.choice()))
+    is_least_used(result.puzzle.selection(), earlier.map(kit => kit.puzzle.selection()))
   }
 
   // With enough ink, only a lack of decoys or an earlier set can refuse a picture.
@@ -84,16 +84,16 @@ fn deal(
   proved require every fake in fakes { is_new(fake.card, earlier) }
   claim result.puzzle.deck.target == target
   claim result.puzzle.deck.cards.size == layers.size + fakes.size
-  claim result.puzzle.answer.count(choice => choice is not none) == layers.size
+  claim result.puzzle.layer_count() == layers.size
   claim result.near_misses.size == fakes.size
   claim every card in result.puzzle.deck.cards { is_new(card, earlier) }
-  claim is_least_used(result.puzzle.choice(), earlier.map(kit => kit.puzzle.choice()))
+  claim is_least_used(result.puzzle.selection(), earlier.map(kit => kit.puzzle.selection()))
 
   laid = layers.list() + fakes.map(fake => fake.card)
   var poses = answer_poses(layers.size, edit rng)
   for _ in fakes { poses.push(Pose.all[rng.below(Pose.all.size)]) }
 
-  used = earlier.map(kit => kit.puzzle.choice())
+  used = earlier.map(kit => kit.puzzle.selection())
   order = dealing_order(laid.size, layers.size, used, edit rng)
   proof each_is_dealt_once(order, layers.size, fakes.size)
   cards = order.map(from => turned_away(laid[from], poses[from]))
@@ -118,8 +118,8 @@ fn deal(
   Kit(puzzle, near_misses)
 }
 
-// Shuffles the cards until the first `layers` of them land on a choice of letters that's due.
-fn dealing_order(cards: Size, layers: Size, used: [Choice], edit rng: random.Rng) -> List<Int> {
+// Shuffles the cards until the first `layers` of them land on a selection of letters that's due.
+fn dealing_order(cards: Size, layers: Size, used: [Selection], edit rng: random.Rng) -> List<Int> {
   claim is_permutation(result, range_list(0, cards))
   claim is_least_used(result.map(from => from < layers), used)
 

@@ -6,7 +6,7 @@ import ./mosaic
 
 fn expect_as_ordered(kit: Kit, recipe: Recipe) {
   puzzle = kit.puzzle
-  poses = puzzle.answer.filter_map(choice => choice)
+  poses = puzzle.answer.filter_map(placement => placement)
   expect poses.size == recipe.layers
   expect poses.any(pose => pose.is_flipped) and poses.any(pose => pose.quarter_turns > 0)
   expect puzzle.deck.cards.size == recipe.layers + recipe.decoys
@@ -32,8 +32,8 @@ fn expect_even_inks(kit: Kit) {
   inked = deck.cards.map(card => card.cells.count(film => film != :clear))
   for miss in kit.near_misses { expect inked[miss.decoy] == inked[miss.replaces] }
   var loads = List<Int>()
-  for card, choice in kit.puzzle.answer {
-    if choice is not none { loads.push(inked[card]) }
+  for card, placement in kit.puzzle.answer {
+    if placement is not none { loads.push(inked[card]) }
   }
 
   expect loads.all(load => loads.all(other => load - other <= 1))
@@ -107,7 +107,7 @@ test "trying every stack finds only the answer's cards, even for symmetric pictu
   cards = puzzle.deck.cards.map(model.card_rows)
   var selections = model.matching_selections(model.picture_rows(target), cards)
   selections.dedup()
-  expect selections == [puzzle.answer.map(choice => choice is not none)]
+  expect selections == [puzzle.answer.map(placement => placement is not none)]
 }
 
 test "a picture that can't make the puzzle is refused" {

@@ -46,7 +46,7 @@ pub fn overlaid(under: [u8], over: [u8]) -> List<u8> {
   List.filled_by(under.size, cell => under[cell] | over[cell])
 }
 
-// Tries all nine choices for every card. Returns which cards are used, once for each match.
+// Tries all nine placements for every card. Returns which cards are used, once for each match.
 pub fn matching_selections(target: Rows, cards: [Rows]) -> List<List<Bool>> {
   goal = target.flatten()
   var stacks = [(List<Bool>(), List.filled(goal.size, u8(0)))].list()

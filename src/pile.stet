@@ -3,7 +3,7 @@
 import ./color { Film, blend }
 import ./grid { Move, Pose, film_after, moves_end_in_a_pose, pose_after }
 import ./puzzle { Puzzle }
-import ./solver { Deck, films_at, solves }
+import ./solver { Deck, Placement, films_at, solves }
 
 // `card` indexes the deck.
 pub spec data Laid { card: Int, moves: List<Move> }
@@ -13,8 +13,8 @@ pub spec fn is_pile(deck: Deck, pile: [Laid]) -> Bool {
 }
 
 pub spec fn uses_the_answers_cards(puzzle: Puzzle, pile: [Laid]) -> Bool {
-  every card, choice in puzzle.answer {
-    pile.any(laid => laid.card == card) == (choice is not none)
+  every card, placement in puzzle.answer {
+    pile.any(laid => laid.card == card) == (placement is not none)
   }
 }
 
@@ -52,12 +52,12 @@ pub proof fn no_other_cards_work(puzzle: Puzzle, pile: [Laid]) {
   a_pile_is_a_plan(puzzle.deck, pile)
 }
 
-spec fn pose_in(pile: [Laid], card: Int) -> Pose? {
+spec fn pose_in(pile: [Laid], card: Int) -> Placement {
   at = pile.find_where(laid => laid.card == card) else return none
   pose_after(pile[at].moves)
 }
 
-spec fn plan_of(deck: Deck, pile: [Laid]) -> [Pose?] {
+spec fn plan_of(deck: Deck, pile: [Laid]) -> [Placement] {
   range_list(0, deck.cards.size).map(card => pose_in(pile, card))
 }
 

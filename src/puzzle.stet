@@ -1,7 +1,6 @@
 // A deck whose answer has been checked against every selection, turn and flip. Only a Puzzle can be
 // printed, and only this module can make one.
-import ./grid { Pose }
-import ./solver { Deck, Plan, solves }
+import ./solver { Deck, Placement, Plan, solves }
 
 pub type Puzzle { pub readonly deck: Deck, pub readonly answer: Plan }
   // The answer matches the target in every cell.
@@ -12,11 +11,18 @@ pub type Puzzle { pub readonly deck: Deck, pub readonly answer: Plan }
   }
 
 // For each card's letter, whether it's in the answer.
-pub type Choice = List<Bool>
+pub type Selection = List<Bool>
 
-pub fn Puzzle.choice(self) -> Choice { @answer.map(pose => pose is not none) }
+pub fn Puzzle.selection(self) -> Selection { @answer.map(placement => placement is not none) }
 
-spec fn same_selection(plan: [Pose?], other: [Pose?]) -> Bool {
+// How many cards the answer has.
+pub fn Puzzle.layer_count(self) -> Int {
+  claim result == @selection().count(is_in => is_in)
+
+  @answer.count(placement => placement is not none)
+}
+
+spec fn same_selection(plan: [Placement], other: [Placement]) -> Bool {
   plan.size == other.size
     and every card in 0..plan.size { (plan[card] is none) == (other[card] is none) }
 }
@@ -32,8 +38,8 @@ pub fn Puzzle.checked(deck: Deck, answer: Plan) -> Puzzle? {
   solutions = deck.solutions()
   if not solutions.has(answer) { return none }
   for plan in solutions {
-    for card, choice in plan {
-      if (choice is none) != (answer[card] is none) { return none }
+    for card, placement in plan {
+      if (placement is none) != (answer[card] is none) { return none }
     }
   }
 

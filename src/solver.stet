@@ -6,46 +6,49 @@ import ./grid { Card, Picture, Pose, film_at }
 pub data Deck { target: Picture, cards: List<Card> }
   where every card in cards { card.side == target.side }
 
-// For each card of a deck, its pose, or none if it's left out. A plan has no stacking order, so two
-// orders of one stack can't count as two solutions.
-pub type Plan = List<Pose?>
+// What's done with one card: its pose in the stack, or none if it's left out.
+pub type Placement = Pose?
+
+// A placement for each card of a deck. A plan has no stacking order, so two orders of one stack
+// can't count as two solutions.
+pub type Plan = List<Placement>
 
 // The film that a card adds to a cell. A card that's left out adds none.
-pub fn added_film(card: Card, choice: Pose?, cell: Int) -> Film {
+pub fn added_film(card: Card, placement: Placement, cell: Int) -> Film {
   require 0 <= cell < card.cells.size
 
-  if choice is some(pose) { film_at(card, pose, cell) } else { :clear }
+  if placement is some(pose) { film_at(card, pose, cell) } else { :clear }
 }
 
-pub spec fn films_at(deck: Deck, plan: [Pose?], cell: Int) -> [Film] {
+pub spec fn films_at(deck: Deck, plan: [Placement], cell: Int) -> [Film] {
   require plan.size <= deck.cards.size, 0 <= cell < deck.target.cells.size
 
   range_list(0, plan.size).map(card => added_film(deck.cards[card], plan[card], cell))
 }
 
 // Whether the plan's stack matches the target in every cell, under the mixing table.
-pub spec fn solves(deck: Deck, plan: [Pose?]) -> Bool {
+pub spec fn solves(deck: Deck, plan: [Placement]) -> Bool {
   plan.size == deck.cards.size and every cell in 0..deck.target.cells.size {
     blend(films_at(deck, plan, cell)) == deck.target.cells[cell]
   }
 }
 
-fn Deck.color_at(self, plan: [Pose?], cell: Int) -> Color {
+fn Deck.color_at(self, plan: [Placement], cell: Int) -> Color {
   require plan.size <= @cards.size, 0 <= cell < @target.cells.size
   claim result == blend(films_at(self, plan, cell))
 
   var color = Color.white
-  for card, choice in plan {
+  for card, placement in plan {
     invariant color == blend(films_at(self, plan, cell)[..card])
 
-    color = mix(color, added_film(@cards[card], choice, cell))
+    color = mix(color, added_film(@cards[card], placement, cell))
   }
 
   color
 }
 
 // Returns the picture that a plan makes. The plan may stop before the last card.
-pub fn Deck.stack(self, plan: [Pose?]) -> Picture {
+pub fn Deck.stack(self, plan: [Placement]) -> Picture {
   require plan.size <= @cards.size
   claim result.side == @target.side
   claim every cell, color in result.cells { color == blend(films_at(self, plan, cell)) }
@@ -54,7 +57,7 @@ pub fn Deck.stack(self, plan: [Pose?]) -> Picture {
   Picture { side: @target.side, cells }
 }
 
-fn Deck.is_solved_by(self, plan: [Pose?]) -> Bool {
+fn Deck.is_solved_by(self, plan: [Placement]) -> Bool {
   require plan.size == @cards.size
   claim result == solves(self, plan)
 
@@ -78,7 +81,7 @@ pub fn fits(target: Picture, card: Card, pose: Pose) -> Bool {
 }
 
 // No card can take an ink away, so each card of a solution fits the target by itself.
-proof fn used_cards_fit(deck: Deck, plan: [Pose?], card: Int, pose: Pose) {
+proof fn used_cards_fit(deck: Deck, plan: [Placement], card: Int, pose: Pose) {
   require solves(deck, plan), 0 <= card < plan.size, plan[card] == pose
   claim every cell, wanted in deck.target.cells {
     wanted.allows(film_at(deck.cards[card], pose, cell))
@@ -88,7 +91,7 @@ proof fn used_cards_fit(deck: Deck, plan: [Pose?], card: Int, pose: Pose) {
 }
 
 // Returns what's worth trying with one card: leaving it out, and each pose that fits.
-fn Deck.choices(self, card: Int) -> List<Pose?> {
+fn Deck.placements_to_try(self, card: Int) -> List<Placement> {
   require 0 <= card < @cards.size
   claim every plan: Plan {
     if solves(self, plan) { result.has(plan[card]) }
@@ -96,30 +99,30 @@ fn Deck.choices(self, card: Int) -> List<Pose?> {
     if plan[card] is some(pose) { used_cards_fit(self, plan, card, pose) }
   }
 
-  var choices: List<Pose?> = [none]
+  var placements: List<Placement> = [none]
   for at, pose in Pose.all {
-    invariant choices.has(none)
+    invariant placements.has(none)
     invariant every tried in Pose.all[..at] {
-      if fits(@target, @cards[card], tried) { choices.has(tried) }
+      if fits(@target, @cards[card], tried) { placements.has(tried) }
     }
 
-    if fits(@target, @cards[card], pose) { choices.push(pose) }
+    if fits(@target, @cards[card], pose) { placements.push(pose) }
   }
 
-  choices
+  placements
 }
 
-// Returns each plan followed by each choice.
-fn extended(plans: [Plan], choices: [Pose?]) -> List<Plan> {
+// Returns each plan followed by each placement.
+fn extended(plans: [Plan], placements: [Placement]) -> List<Plan> {
   claim every plan in plans {
-    every choice in choices { result.has(plan + [choice]) }
+    every placement in placements { result.has(plan + [placement]) }
   }
 
   claim every longer in result {
     any plan in plans { longer.size == plan.size + 1 }
   }
 
-  plans.flat_map(plan => choices.map(choice => plan + [choice]))
+  plans.flat_map(plan => placements.map(placement => plan + [placement]))
 }
 
 pub fn Deck.solutions(self) -> List<Plan> {
@@ -135,7 +138,7 @@ pub fn Deck.solutions(self) -> List<Plan> {
       if solves(self, plan) { plans.has(plan[..card]) }
     }
 
-    plans = extended(plans, @choices(card))
+    plans = extended(plans, @placements_to_try(card))
   }
 
   // These plans all leave the white cells white, so a wrong one shows sooner in the others.

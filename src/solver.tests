@@ -19,7 +19,8 @@ test "a card that adds nothing new still makes another solution" {
 test "finds just what trying everything finds" (films: [[Film; 4]; 3], plan: [Pose?; 3]) {
   cards = films.map(cells => card(cells))
   target = Deck { target: mosaic.parse("..\n.."), cards }.stack(plan)
-  found = Deck { target, cards }.solutions().map(each => each.map(choice => choice is not none))
+  found =
+    Deck { target, cards }.solutions().map(each => each.map(placement => placement is not none))
   expected = model.matching_selections(model.picture_rows(target), cards.map(model.card_rows))
   expect not found.is_empty()
   expect found.sorted() == expected.sorted()

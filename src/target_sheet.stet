@@ -18,7 +18,7 @@ const hints_y = 236
 pub fn target_sheet(puzzle: Puzzle, stamp: Str, set: Int? = none) -> Text {
   target = puzzle.deck.target
   blank = Picture { side: target.side, cells: target.cells.map(_ => Color.white) }
-  layers = puzzle.answer.count(choice => choice is not none)
+  layers = puzzle.layer_count()
   own_cards = set.map(number => "Use only the cards with the number {number}. ") else ""
   draw.page(draw.set_title(set, "Stack the Colored Panes"), stamp, [
     paragraph(rules_y, line_height, [
