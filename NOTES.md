@@ -39,18 +39,32 @@ There are none.
   picture has no decoys.
 - The search for decoys, and for a set that shares no card with an earlier one, gives up after 200
   splits of the picture. Cards with different numbers of cells never count as alike.
-- A picture with fewer inks in all its cells than there are layers is refused. That's the only refusal
-  of a picture that doesn't suggest another seed, since none would help.
+- A picture with fewer inks in all its cells than there are layers is refused. Red, green and blue count
+  twice, and black three times. For a single puzzle with no decoys, no other picture is refused.
+
+### Classes
 - Set 1 is the puzzle that a run without `--sets` makes from the same picture, options and seed.
+- With no picture named, the sets go through the gallery in order, from the one that the seed chooses.
+- The cards fill the film by set and then by letter, with no gaps between sets.
+- If a set can't be made, or made different enough, the run names the first such set and exits with 1.
 
 ### Options and messages
 - A mosaic's letters may be in either case, and its spaces and blank lines are ignored.
-- Without `--sets`, a repeated `--picture` or `--mosaic` means its last value.
+- `--picture` and `--mosaic` can't be mixed. A class takes at most one for each set, and without
+  `--sets` the last one counts.
 - A sheet calls every mosaic "own mosaic". The summary of a class or of spares, and a class's message
   about a mistake in a mosaic, give the path.
 - A label is typed as it's printed, apart from its case: `03B` and `B` name no card of a class, and
-  `1B` none of a single puzzle. A wrong label exits with 2 even if the puzzle can't be made.
-- Warnings come before the summary, and even if it can't be printed.
+  `1B` none of a single puzzle. A wrong or repeated label, a seventh spare, or spares with no `--seed`
+  exit with 2, even if the puzzle can't be made.
+- A search that gives up suggests another seed, and fewer decoys unless none were asked for. The refusal
+  for too little ink suggests nothing.
+- A puzzle or a set with two or more decoys that all imitate one card is saved with a warning of its
+  own, since that gives away the rest of the answer.
+- Warnings go to standard error once a puzzle or class is saved, and don't change the exit code. There
+  are none with `--spare`.
+- Warnings come before the summary. If that can't be printed, the run exits with 101, or with 141 for a
+  closed pipe.
 
 ### The folder
 - A sheet's name is one of cards-1.svg to cards-70.svg, target.svg, key.svg, target-1.svg to
@@ -59,7 +73,9 @@ There are none.
   to it. So a failed save can leave neither run's sheets whole.
 - Anything but a sheet, even a link or a folder, refuses any run if it's named cards-1.svg to
   cards-5.svg, target.svg or key.svg, or if the run needs its name. Spares need only spares.svg.
-  Otherwise it's left alone. A run that's refused changes nothing.
+  Otherwise it's left alone, with a warning if it has a sheet's name. A run that's refused changes
+  nothing.
 - A file that can't be read refuses any run if it has a sheet's name, since it may be a sheet.
 - Spares join a folder only if each sheet there is, byte for byte, one that the command makes without
-  `--spare`. Some may be missing. Earlier spares are replaced whichever puzzle they were for.
+  `--spare`, so even `--sets` has to match. Some may be missing. Earlier spares are replaced whichever
+  puzzle they were for.
